@@ -1,0 +1,174 @@
+// Follows every route through a key that some observations allow.
+
+must only panic explicitly
+
+import ./draft { Choice, Condition, Draft, Lead }
+
+// The states that each observed character may have. A character that has no entry is unknown.
+pub type Observations = Map<Size, List<Size>>
+
+// The positions of some couplets, in the order that they're visited.
+pub spec data Route { stops: List<Int> }
+
+pub spec fn may_have(seen: Observations, character: Size, state: Size) -> Bool {
+  if seen.get(character) is some(states) { states.has(state) } else { true }
+}
+
+// Whether a specimen could meet each of the choice's conditions, for all that has been seen.
+pub spec fn is_allowed(seen: Observations, choice: Choice) -> Bool {
+  every condition in choice.conditions {
+    any state in condition.states { may_have(seen, condition.character, state) }
+  }
+}
+
+pub spec fn leads_on(draft: Draft, seen: Observations, from: Int, to: Int) -> Bool {
+  0 <= from < draft.couplets.size and any choice in draft.couplets[from].choices {
+    is_allowed(seen, choice) and choice.lead is :couplet(next) and next == to
+  }
+}
+
+pub spec fn is_route_to(draft: Draft, seen: Observations, route: Route, end: Int) -> Bool {
+  stops = route.stops
+  stops.size > 0
+    and stops[0] == 0
+    and stops[stops.size - 1] == end
+    and every i in 1..stops.size { leads_on(draft, seen, stops[i - 1], stops[i]) }
+}
+
+// Whether allowed choices lead from the start to this couplet.
+pub spec fn is_reachable(draft: Draft, seen: Observations, couplet: Int) -> Bool {
+  opaque
+  any route: Route { is_route_to(draft, seen, route, couplet) }
+}
+
+pub fn allows(seen: Observations, choice: Choice) -> Bool {
+  claim result == is_allowed(seen, choice)
+
+  choice.conditions.all(condition => may_meet(seen, condition))
+}
+
+fn may_meet(seen: Observations, condition: Condition) -> Bool {
+  claim result == any state in condition.states { may_have(seen, condition.character, state) }
+
+  possible = seen.get(condition.character) else return not condition.states.is_empty()
+  condition.states.any(state => possible.has(state))
+}
+
+// Returns a flag for each couplet, which is set if the observations allow a route to it. Each
+// couplet is visited once, however many routes meet there, so this ends even if the draft loops.
+pub fn reached(draft: Draft, seen: Observations) -> List<Bool> {
+  claim terminates
+  claim result.size == draft.couplets.size
+  claim every couplet in 0..result.size { result[couplet] == is_reachable(draft, seen, couplet) }
+
+  var is_reached = List.filled(draft.couplets.size, false), waiting: List<Size> = [0]
+  is_reached[0] = true
+  proof start_is_reachable(draft, seen)
+  while waiting.pop() is some(from) {
+    invariant is_reached.size == draft.couplets.size and is_reached[0]
+    invariant every couplet in waiting { couplet < is_reached.size and is_reached[couplet] }
+    invariant are_reachable(draft, seen, is_reached)
+    invariant every couplet in 0..is_reached.size {
+      if is_reached[couplet] and not waiting.has(couplet) {
+        are_followed(seen, draft.couplets[couplet].choices, is_reached)
+      }
+    }
+
+    decreases is_reached.count(flag => not flag) + waiting.size
+
+    spec work_left = is_reached.count(flag => not flag) + waiting.size
+    choices = draft.couplets[from].choices
+    for at, choice in choices {
+      invariant is_reached.count(flag => not flag) + waiting.size == work_left
+      invariant is_reached.size == draft.couplets.size and is_reached[0] and is_reached[from]
+      invariant every couplet in waiting { couplet < is_reached.size and is_reached[couplet] }
+      invariant are_reachable(draft, seen, is_reached)
+      invariant are_followed(seen, choices[..at], is_reached)
+      invariant every couplet in 0..is_reached.size {
+        if is_reached[couplet] and couplet != from and not waiting.has(couplet) {
+          are_followed(seen, draft.couplets[couplet].choices, is_reached)
+        }
+      }
+
+      if choice.lead is :couplet(next) and not is_reached[next] and allows(seen, choice) {
+        proof next_is_reachable(draft, seen, from, next)
+        is_reached[next] = true
+        waiting.push(next)
+      }
+    }
+  }
+
+  proof nothing_is_missed(draft, seen, is_reached)
+  is_reached
+}
+
+spec fn are_reachable(draft: Draft, seen: Observations, flags: [Bool]) -> Bool {
+  every couplet in 0..flags.size {
+    if flags[couplet] { is_reachable(draft, seen, couplet) }
+  }
+}
+
+// Whether every couplet that one of these choices may lead to is flagged.
+spec fn are_followed(seen: Observations, choices: [Choice], flags: [Bool]) -> Bool {
+  every choice in choices {
+    if choice.lead is :couplet(next) and is_allowed(seen, choice) {
+      next < flags.size and flags[next]
+    }
+  }
+}
+
+proof fn start_is_reachable(draft: Draft, seen: Observations) {
+  claim is_reachable(draft, seen, 0)
+
+  prove is_route_to(draft, seen, Route { stops: [0] }, 0)
+}
+
+proof fn next_is_reachable(draft: Draft, seen: Observations, from: Int, to: Int) {
+  require is_reachable(draft, seen, from), leads_on(draft, seen, from, to)
+  claim is_reachable(draft, seen, to)
+
+  prove every route: Route {
+    if is_route_to(draft, seen, route, from) {
+      is_route_to(draft, seen, Route { stops: route.stops + [to] }, to)
+    }
+  }
+}
+
+// No route can leave a set of couplets whose choices have all been followed.
+proof fn nothing_is_missed(draft: Draft, seen: Observations, flags: [Bool]) {
+  require flags.size == draft.couplets.size, flags[0]
+  require every couplet in 0..flags.size {
+    if flags[couplet] { are_followed(seen, draft.couplets[couplet].choices, flags) }
+  }
+
+  claim every couplet in 0..flags.size {
+    if is_reachable(draft, seen, couplet) { flags[couplet] }
+  }
+
+  prove every couplet in 0..flags.size {
+    every route: Route {
+      if is_route_to(draft, seen, route, couplet) { flags[couplet] }
+    }
+  } by {
+    stop_is_flagged(draft, seen, flags, route, couplet, route.stops.size - 1)
+  }
+}
+
+proof fn stop_is_flagged(
+  draft: Draft,
+  seen: Observations,
+  flags: [Bool],
+  route: Route,
+  end: Int,
+  at: Int,
+) {
+  require flags.size == draft.couplets.size, flags[0]
+  require every couplet in 0..flags.size {
+    if flags[couplet] { are_followed(seen, draft.couplets[couplet].choices, flags) }
+  }
+
+  require is_route_to(draft, seen, route, end), 0 <= at < route.stops.size
+  claim 0 <= route.stops[at] < flags.size and flags[route.stops[at]]
+
+  if at > 0 { stop_is_flagged(draft, seen, flags, route, end, at - 1) }
+}

@@ -1,0 +1,22 @@
+// Builds small drafts for tests.
+import ./draft { Character, Choice, Condition, Couplet, Draft, Lead }
+
+// Makes a draft from the positions that each couplet leads on to. Its nth such choice asks for the
+// nth state of the only character, and each couplet has one more choice, which names a taxon.
+pub fn draft_of_links(links: [List<Size>]) -> Draft {
+  var couplets = List<Couplet>()
+  for at, targets in links {
+    var choices = List<Choice>()
+    for next in targets { choices.push(choice_of(choices.size, :couplet(next))) }
+    choices.push(choice_of(choices.size, :taxon(0)))
+    couplets.push(Couplet { number: at + 1, choices })
+  }
+
+  state_count = couplets.map(couplet => couplet.choices.size).max() else 0
+  character = Character { name: "form", states: List.filled_by(state_count, n => "form {n}") }
+  Draft { characters: [character], couplets, taxa: ["Oak"] }
+}
+
+fn choice_of(state: Size, lead: Lead) -> Choice {
+  Choice { conditions: [Condition { character: 0, states: [state] }], lead }
+}
