@@ -1,0 +1,189 @@
+// Reads a key from text such as this. README.md describes the format.
+//
+//     character leaves: needles, broad
+//     character margin: lobed, toothed, smooth
+//
+//     1. leaves = needles -> Scots pine
+//        leaves = broad -> 2
+//     2. margin = lobed -> Oak
+//        margin = toothed, smooth -> Beech
+import ./draft { Character, Choice, Condition, Couplet, Draft, Lead }
+import ./names
+
+// The line is none if the fault is with the whole text.
+pub data ParseError { line: Int?, message: Text }
+
+pub ParseError is Shown {
+  fn text(self) -> Text {
+    if @line is some(line) { "line {line}: {@message}" } else { @message }
+  }
+}
+
+// A couplet whose choices haven't been read yet, since they may name something further down.
+type Outline { line: Int, number: Int, choices: List<ChoiceLine> }
+type ChoiceLine { line: Int, conditions: Text, lead: Text }
+
+// Each Map finds a position in a list, by a name's identity or a couplet's number.
+type Reader {
+  characters: List<Character> = [],
+  outlines: List<Outline> = [],
+  taxa: List<Text> = [],
+  character_positions: Map<Text, Size> = Map(),
+  state_positions: Map<(Size, Text), Size> = Map(),
+  couplet_positions: Map<Int, Size> = Map(),
+  taxon_positions: Map<Text, Size> = Map(),
+}
+
+pub fn parse(text: Str) -> Draft fails ParseError {
+  var reader = Reader {}
+  for index, line in text.trim_prefix("\u{feff}").lines() {
+    reader.read_line(index + 1, names.tidy(line))
+  }
+
+  if reader.outlines.is_empty() {
+    fail ParseError { line: none, message: "the key has no couplets" }
+  }
+
+  outlines = replace(edit reader.outlines, [])
+  var couplets = List<Couplet>()
+  for outline in outlines { couplets.push(reader.read_couplet(outline)) }
+  Draft { characters: take reader.characters, couplets, taxa: take reader.taxa }
+}
+
+fn error_at(line: Int, take message: Text) -> ParseError { ParseError { line, message } }
+
+fn is_number(text: Str) -> Bool {
+  not text.is_empty() and text.bytes.all(byte => byte.is_digit())
+}
+
+// Splits "12. rest" into "12" and "rest".
+fn cut_couplet_number(text: Str) -> (Str, Str)? {
+  (word, rest) = text.cut(' ')
+  digits = try word.strip_suffix(".")
+  if is_number(digits) { (digits, rest else "") } else { none }
+}
+
+fn read_number(line: Int, digits: Str) -> Int {
+  digits.to_int() else fail error_at(line, "the couplet number {digits} is too large")
+}
+
+fn Reader.read_line(edit self, line: Int, text: Str) {
+  if text.is_empty() or text.starts_with("#") { return }
+  if cut_couplet_number(text) is some((digits, first_choice)) {
+    @start_couplet(line, read_number(line, digits))
+    if not first_choice.is_empty() { @add_choice(line, first_choice) }
+  } else if text.strip_prefix("character ") is some(declaration) and not text.contains("->") {
+    @declare(line, declaration)
+  } else {
+    @add_choice(line, text)
+  }
+}
+
+fn Reader.declare(edit self, line: Int, declaration: Str) {
+  (before, some(list)) =
+    declaration.cut(':') else fail error_at(line, "expected 'character NAME: STATE, STATE'")
+  name = names.tidy(before)
+
+  // A choice that began with such a name would be read as a comment, or as a new couplet.
+  is_misread = name.starts_with("#") or cut_couplet_number(name) is not none
+  if name.is_empty() or name.has('=') or name.has(';') or is_misread {
+    fail error_at(line, "'{name}' can't be the name of a character")
+  }
+
+  character = @characters.size
+  if @character_positions.get_or_insert(names.identity(name), character) != character {
+    fail error_at(line, "the character '{name}' is declared twice")
+  }
+
+  states = names.split_list(list)
+  for position, state in states {
+    if state.is_empty() or state == "?" or state.has(';') {
+      fail error_at(line, "'{state}' can't be the name of a state")
+    }
+
+    if @state_positions.get_or_insert((character, names.identity(state)), position) != position {
+      fail error_at(line, "the state '{state}' is declared twice")
+    }
+  }
+
+  @characters.push(Character { name, states })
+}
+
+fn Reader.start_couplet(edit self, line: Int, number: Int) {
+  if @couplet_positions.has(number) { fail error_at(line, "there's already a couplet {number}") }
+  @couplet_positions[number] = @outlines.size
+  @outlines.push(Outline { line, number, choices: [] })
+}
+
+fn Reader.add_choice(edit self, line: Int, text: Str) {
+  [conditions, lead] = text.split_text("->")
+    else fail error_at(line, "expected a choice, as in 'CHARACTER = STATE -> COUPLET OR TAXON'")
+  edit outline = @outlines.last()
+    else fail error_at(line, "this choice isn't in a couplet, which begins as in '1. '")
+  outline.choices.push(ChoiceLine { line, conditions, lead: names.tidy(lead) })
+}
+
+fn Reader.read_couplet(edit self, outline: Outline) -> Couplet {
+  if outline.choices.size < 2 {
+    fail error_at(outline.line, "couplet {outline.number} needs two or more choices")
+  }
+
+  var choices = List<Choice>()
+  for written in outline.choices {
+    conditions = @read_conditions(written.line, written.conditions)
+    choices.push(Choice { conditions, lead: @read_lead(written.line, written.lead) })
+  }
+
+  Couplet { number: outline.number, choices }
+}
+
+fn Reader.read_conditions(self, line: Int, text: Str) -> List<Condition> {
+  var conditions = List<Condition>(), asked = Set<Size>()
+  for part in text.split(';') {
+    (before, some(list)) = part.cut('=') else fail error_at(line, "expected 'CHARACTER = STATE'")
+    name = names.tidy(before)
+    character = @character_positions.get(names.identity(name))
+      else fail error_at(line, "the character '{name}' isn't declared")
+
+    // "color = red; color = blue" would fit no specimen, and was probably meant as either.
+    if not asked.add(character) {
+      fail error_at(line, "'{name}' is in this choice twice; put commas between its states")
+    }
+
+    states = names.split_list(list).map(state => {
+      @state_positions.get((character, names.identity(state)))
+        else fail error_at(line, "'{state}' isn't a state of '{name}'")
+    })
+
+    conditions.push(Condition { character, states })
+  }
+
+  conditions
+}
+
+fn Reader.read_lead(edit self, line: Int, text: Str) -> Lead {
+  if is_number(text) {
+    number = read_number(line, text)
+    next = @couplet_positions.get(number) else fail error_at(line, "there's no couplet {number}")
+    return :couplet(next)
+  }
+
+  // Otherwise a mistyped number, such as "2a", would become a taxon and cut its routes short.
+  if text.get(0) is some(first) and first.is_digit() {
+    fail error_at(line, "'{text}' isn't a couplet number; if it's a taxon, put it in double quotes")
+  }
+
+  name = names.tidy(unquoted(text) else text)
+  if name.is_empty() {
+    fail error_at(line, "expected a couplet number or a taxon after '->'")
+  }
+
+  taxon = @taxon_positions.get_or_insert(names.identity(name), @taxa.size)
+  if taxon == @taxa.size { @taxa.push(name) }
+  :taxon(taxon)
+}
+
+fn unquoted(text: Str) -> Str? {
+  inside = try (try text.strip_prefix("\"")).strip_suffix("\"")
+  if inside.has('"') { none } else { inside }
+}

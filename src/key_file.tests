@@ -1,0 +1,79 @@
+const declarations = "character color: red, blue\ncharacter size: small, large\n"
+
+fn error_in(text: Str) -> Text {
+  _ = parse(text) catch e { return "{e}" }
+  "no error"
+}
+
+// The error in a key whose third line is this choice.
+fn error_in_choice(choice: Str) -> Text {
+  error_in("{declarations}1. {choice}\ncolor = blue -> Jay")
+}
+
+fn when(character: Size, take states: List<Size>) -> Condition { Condition { character, states } }
+
+test "every part of the format is read" {
+  draft = parse("""
+    # Beetles. The first couplet is the start, whatever its number.
+    character wing case: red, dark blue, black
+
+    10. wing case = red, black; spots = 1.5 mm -> 2
+        Wing  Case=DARK BLUE->Leaf beetle
+
+    2.
+      spots = 1.5 mm -> "7-spot ladybird"
+      spots = <=1 mm -> leaf  BEETLE
+    character spots: <=1 mm, 1.5 mm
+    """)
+  expect draft.characters == [
+    Character { name: "wing case", states: ["red", "dark blue", "black"] },
+    Character { name: "spots", states: ["<=1 mm", "1.5 mm"] },
+  ]
+  expect draft.taxa == ["Leaf beetle", "7-spot ladybird"]
+  expect draft.couplets.map(couplet => couplet.number) == [10, 2]
+  expect draft.couplets[0].choices == [
+    Choice { conditions: [when(0, [0, 2]), when(1, [1])], lead: :couplet(1) },
+    Choice { conditions: [when(0, [1])], lead: :taxon(0) },
+  ]
+  expect draft.couplets[1].choices == [
+    Choice { conditions: [when(1, [1])], lead: :taxon(1) },
+    Choice { conditions: [when(1, [0])], lead: :taxon(0) },
+  ]
+}
+
+test "a byte-order mark, tabs and Windows line endings change nothing" {
+  plain = "{declarations}1. color = red -> Robin\ncolor = blue -> Jay\n"
+  expect parse("\u{feff}" + plain.replace("\n", "\r\n").replace(" ", "\t")) == parse(plain)
+}
+
+test error_in {
+  ""                               => "the key has no couplets"
+  "character color red"            => "line 1: expected 'character NAME: STATE, STATE'"
+  "character : red"                => "line 1: '' can't be the name of a character"
+  "character a=b: red"             => "line 1: 'a=b' can't be the name of a character"
+  "character a;b: red"             => "line 1: 'a;b' can't be the name of a character"
+  "character # of legs: 6, 8"      => "line 1: '# of legs' can't be the name of a character"
+  "character 1. leg: long"         => "line 1: '1. leg' can't be the name of a character"
+  "character a: x\ncharacter A: y" => "line 2: the character 'A' is declared twice"
+  "character a: x,"                => "line 1: '' can't be the name of a state"
+  "character a: x, ?"              => "line 1: '?' can't be the name of a state"
+  "character a: x; y"              => "line 1: 'x; y' can't be the name of a state"
+  "character a: x, X"              => "line 1: the state 'X' is declared twice"
+  "a = x -> Jay"                   => "line 1: this choice isn't in a couplet, which begins as in '1. '"
+  "1.\n\n01."                      => "line 3: there's already a couplet 1"
+  "\n1. a = x -> Jay"              => "line 2: couplet 1 needs two or more choices"
+  "99999999999999999999."          => "line 1: the couplet number 99999999999999999999 is too large"
+}
+
+test error_in_choice {
+  "color = red"               => "line 3: expected a choice, as in 'CHARACTER = STATE -> COUPLET OR TAXON'"
+  "a -> b -> c"               => "line 3: expected a choice, as in 'CHARACTER = STATE -> COUPLET OR TAXON'"
+  "-> Robin"                  => "line 3: expected 'CHARACTER = STATE'"
+  "colour = red -> Robin"     => "line 3: the character 'colour' isn't declared"
+  "color = small -> Robin"    => "line 3: 'small' isn't a state of 'color'"
+  "color = -> Robin"          => "line 3: '' isn't a state of 'color'"
+  "color=red;color=blue -> A" => "line 3: 'color' is in this choice twice; put commas between its states"
+  "color = red -> 2"          => "line 3: there's no couplet 2"
+  "color = red -> 2a"         => "line 3: '2a' isn't a couplet number; if it's a taxon, put it in double quotes"
+  "color = red ->"            => "line 3: expected a couplet number or a taxon after '->'"
+}
