@@ -117,13 +117,13 @@ spec fn are_followed(seen: Observations, choices: [Choice], flags: [Bool]) -> Bo
   }
 }
 
-proof fn start_is_reachable(draft: Draft, seen: Observations) {
+pub proof fn start_is_reachable(draft: Draft, seen: Observations) {
   claim is_reachable(draft, seen, 0)
 
   prove is_route_to(draft, seen, Route { stops: [0] }, 0)
 }
 
-proof fn next_is_reachable(draft: Draft, seen: Observations, from: Int, to: Int) {
+pub proof fn next_is_reachable(draft: Draft, seen: Observations, from: Int, to: Int) {
   require is_reachable(draft, seen, from), leads_on(draft, seen, from, to)
   claim is_reachable(draft, seen, to)
 

@@ -1,0 +1,140 @@
+// Which taxa fit some observations, and the laws that the answer obeys.
+
+must only panic explicitly
+
+import ./draft { Choice, Draft }
+import ./routes { Observations, Route, is_allowed, is_reachable, is_route_to, leads_on, may_have }
+
+pub spec fn may_name(seen: Observations, choices: [Choice], taxon: Int) -> Bool {
+  any choice in choices {
+    is_allowed(seen, choice) and choice.lead is :taxon(named) and named == taxon
+  }
+}
+
+// Whether allowed choices lead from the start to this taxon.
+pub spec fn is_candidate(draft: Draft, seen: Observations, taxon: Int) -> Bool {
+  any couplet in 0..draft.couplets.size {
+    is_reachable(draft, seen, couplet) and may_name(seen, draft.couplets[couplet].choices, taxon)
+  }
+}
+
+// Returns a flag for each taxon, which is set if it's a candidate.
+pub fn flags(draft: Draft, seen: Observations) -> List<Bool> {
+  claim terminates
+  claim result.size == draft.taxa.size
+  claim every taxon in 0..result.size { result[taxon] == is_candidate(draft, seen, taxon) }
+
+  is_reached = routes.reached(draft, seen)
+  var fits = List.filled(draft.taxa.size, false)
+  for at, couplet in draft.couplets {
+    invariant fits.size == draft.taxa.size
+    invariant every taxon in 0..fits.size {
+      fits[taxon] == any done in 0..at {
+        is_reached[done] and may_name(seen, draft.couplets[done].choices, taxon)
+      }
+    }
+
+    if not is_reached[at] { continue }
+    spec before = fits
+    for done, choice in couplet.choices {
+      invariant fits.size == draft.taxa.size
+      invariant every taxon in 0..fits.size {
+        fits[taxon] == (before[taxon] or may_name(seen, couplet.choices[..done], taxon))
+      }
+
+      if choice.lead is :taxon(taxon) and routes.allows(seen, choice) { fits[taxon] = true }
+    }
+  }
+
+  fits
+}
+
+// Whether `vague` leaves open every state that `sharp` does.
+pub spec fn is_no_surer(vague: Observations, sharp: Observations) -> Bool {
+  every character: Size {
+    every state: Size {
+      if may_have(sharp, character, state) { may_have(vague, character, state) }
+    }
+  }
+}
+
+// Becoming less sure never removes a candidate.
+pub proof fn doubt_keeps_candidates(draft: Draft, sharp: Observations, vague: Observations) {
+  require is_no_surer(vague, sharp)
+  claim every taxon in 0..draft.taxa.size {
+    if flags(draft, sharp)[taxon] { flags(draft, vague)[taxon] }
+  }
+
+  prove every choice: Choice {
+    if is_allowed(sharp, choice) { is_allowed(vague, choice) }
+  }
+
+  prove every couplet in 0..draft.couplets.size {
+    every route: Route {
+      if is_route_to(draft, sharp, route, couplet) { is_route_to(draft, vague, route, couplet) }
+    }
+  }
+
+  prove every couplet in 0..draft.couplets.size {
+    if is_reachable(draft, sharp, couplet) { is_reachable(draft, vague, couplet) }
+  }
+}
+
+// Whether someone who knew each of a specimen's `actual` states could follow the key by hand from
+// this couplet to the taxon, in at most this many steps. It shares no definition with the search.
+pub spec fn keys_out(draft: Draft, actual: [Size], from: Int, taxon: Int, steps: Int) -> Bool {
+  decreases max(steps, 0)
+
+  steps > 0 and 0 <= from < draft.couplets.size and any choice in draft.couplets[from].choices {
+    (every condition in choice.conditions {
+      condition.character < actual.size and condition.states.has(actual[condition.character])
+    })
+      and match choice.lead {
+        :taxon(named) => named == taxon
+        :couplet(next) => keys_out(draft, actual, next, taxon, steps - 1)
+      }
+  }
+}
+
+// Whether no observation rules out the state that the specimen really has.
+pub spec fn is_truthful(seen: Observations, actual: [Size]) -> Bool {
+  every character, states in seen { character < actual.size and states.has(actual[character]) }
+}
+
+// However little was seen of a specimen, the taxon that it really is stays in the answer.
+pub proof fn true_taxon_is_kept(
+  draft: Draft,
+  seen: Observations,
+  actual: [Size],
+  taxon: Size,
+  steps: Int,
+) {
+  require is_truthful(seen, actual), keys_out(draft, actual, 0, taxon, steps)
+  claim taxon < draft.taxa.size and flags(draft, seen)[taxon]
+
+  routes.start_is_reachable(draft, seen)
+  keying_out_finds_a_candidate(draft, seen, actual, 0, taxon, steps)
+}
+
+proof fn keying_out_finds_a_candidate(
+  draft: Draft,
+  seen: Observations,
+  actual: [Size],
+  from: Int,
+  taxon: Int,
+  steps: Int,
+) {
+  require is_truthful(seen, actual), is_reachable(draft, seen, from)
+  require keys_out(draft, actual, from, taxon, steps)
+  claim taxon < draft.taxa.size and is_candidate(draft, seen, taxon)
+  decreases max(steps, 0)
+
+  prove every next in 0..draft.couplets.size {
+    if leads_on(draft, seen, from, next) and keys_out(draft, actual, next, taxon, steps - 1) {
+      taxon < draft.taxa.size and is_candidate(draft, seen, taxon)
+    }
+  } by {
+    routes.next_is_reachable(draft, seen, from, next)
+    keying_out_finds_a_candidate(draft, seen, actual, next, taxon, steps - 1)
+  }
+}
