@@ -1,0 +1,97 @@
+// Identifies one specimen, as observations of it are made, corrected and withdrawn.
+
+must only panic explicitly
+
+import ./candidates { is_candidate }
+import ./key { Key }
+import ./names
+import ./routes { Observations }
+
+// It holds its key, so that its observations can't be read against another's characters.
+pub type Specimen { pub readonly key: read Key, pub readonly seen: Observations }
+
+pub type BadObservation =
+  | no_such_character(name: Text)
+  | no_such_state(character: Text, state: Text, known: List<Text>)
+  | no_states(character: Text)
+
+pub BadObservation is Shown {
+  fn text(self) -> Text {
+    match self {
+      :no_such_character(name) => "the key has no character '{name}'"
+      :no_such_state(character, state, known) =>
+        "'{state}' isn't a state of '{character}', which may be {known.join(", ")}"
+      :no_states(character) => "'{character}' needs at least one state"
+    }
+  }
+}
+
+// Every character is unknown at first.
+pub fn Specimen.new(key: Key) -> Specimen { Specimen { key, seen: Map() } }
+
+// Records that the character has one of these states. Give one if it's known, and a few if it's
+// uncertain. This replaces what was observed of that character before.
+pub fn Specimen.observe(edit self, character: Str, states: [Text]) fails BadObservation {
+  claim if fails { identical(self, old self) }
+
+  position = @find_character(character)
+  declared = @key.draft.characters[position]
+  if states.is_empty() { fail :no_states(declared.name) }
+  @seen[position] = states.map(state => {
+    wanted = names.identity(state)
+    declared.states.find_where(known => names.identity(known) == wanted)
+      else fail BadObservation.no_such_state(declared.name, state, copy declared.states)
+  })
+}
+
+// Makes the character unknown again.
+pub fn Specimen.forget(edit self, character: Str) fails BadObservation {
+  claim if fails { identical(self, old self) }
+  claim candidates.is_no_surer(@seen, old @seen)
+
+  _ = @seen.swap_remove(@find_character(character))
+}
+
+fn Specimen.find_character(self, name: Str) -> Size fails BadObservation {
+  claim if succeeds { result < @key.draft.characters.size }
+
+  wanted = names.identity(name)
+  @key.draft.characters.find_where(character => names.identity(character.name) == wanted)
+    else fail :no_such_character(name)
+}
+
+// The taxa that fit the observations, in the order that the key first names them.
+pub fn Specimen.candidates(self) -> List<Text> {
+  spec taxa = @key.draft.taxa
+  claim every taxon, name in taxa {
+    if is_candidate(@key.draft, @seen, taxon) { result.has(name) }
+  }
+
+  claim every name in result {
+    any taxon in 0..taxa.size {
+      taxa[taxon] == name and is_candidate(@key.draft, @seen, taxon)
+    }
+  }
+
+  fits = candidates.flags(@key.draft, @seen)
+  var found = List<Text>()
+  for taxon, name in @key.draft.taxa {
+    if fits[taxon] { found.push(name) }
+  }
+
+  found
+}
+
+// The numbers of the couplets that the specimen may get to, but where it fits no choice. Either an
+// observation is wrong, that route isn't the specimen's, or the key doesn't cover it.
+pub fn Specimen.dead_ends(self) -> List<Int> {
+  is_reached = routes.reached(@key.draft, @seen)
+  var numbers = List<Int>()
+  for at, couplet in @key.draft.couplets {
+    if is_reached[at] and not couplet.choices.any(choice => routes.allows(@seen, choice)) {
+      numbers.push(couplet.number)
+    }
+  }
+
+  numbers
+}

@@ -1,0 +1,58 @@
+import ./key_file
+
+const trees: [u8] = embed "../examples/trees.key"
+
+fn tree_key() -> Key { Key.check(key_file.parse(trees.utf8_lossy())) }
+
+test "observations narrow the answer, and can be corrected and withdrawn" {
+  key = tree_key()
+  var tree = Specimen.new(key)
+  expect tree.candidates() == key.draft.taxa
+  tree.observe("foliage", ["needles"])
+  expect tree.candidates() == ["Yew", "Scots pine", "Larch"]
+  tree.observe("needles", ["tufted", "paired"])
+  expect tree.candidates() == ["Scots pine", "Larch"]
+  tree.observe("needles", ["single"])
+  expect tree.candidates() == ["Yew"]
+  tree.forget("needles")
+  expect tree.candidates() == ["Yew", "Scots pine", "Larch"]
+}
+
+test "case and spacing don't matter" {
+  key = tree_key()
+  var tree = Specimen.new(key)
+  tree.observe(" Leaflets", ["IN A  FAN"])
+  expect tree.candidates().has("Horse chestnut") and not tree.candidates().has("Ash")
+}
+
+test "a misspelled observation is refused, and changes nothing" {
+  key = tree_key()
+  var tree = Specimen.new(key)
+  tree.observe("foliage", ["needles"])
+  expect tree.observe("folage", ["broad"]) fails :no_such_character("folage")
+  expect tree.forget("folage") fails :no_such_character("folage")
+  expect tree.observe("foliage", ["broad", "wide"]) fails :no_such_state("foliage", "wide", _)
+  expect tree.observe("foliage", []) fails :no_states("foliage")
+  expect tree.candidates() == ["Yew", "Scots pine", "Larch"]
+}
+
+test "a couplet where no choice fits is a dead end, if the specimen may get there" {
+  key = tree_key()
+  var tree = Specimen.new(key)
+  tree.observe("arrangement", ["opposite"])
+  tree.observe("margin", ["smooth"])
+  expect tree.dead_ends() == [6]
+  tree.observe("leaf", ["compound"])
+  expect tree.dead_ends().is_empty()
+}
+
+test "each choice is judged by itself, even if a path asks about one character twice" {
+  key = Key.check(key_file.parse("""
+    character color: red, blue
+    1. color = red -> 2
+       color = blue -> Jay
+    2. color = red -> Robin
+       color = blue -> Bluebird
+    """))
+  expect Specimen.new(key).candidates() == ["Jay", "Robin", "Bluebird"]
+}
