@@ -5,16 +5,21 @@ import printf
 import system
 import ./key { Key }
 import ./key_file
+import ./names
+import ./specimen { Specimen }
 
-// Checks identification keys.
+// Checks identification keys, and identifies specimens with them.
 type Command =
   | check(key: cli.File)  // look for mistakes, loops and stranded couplets
+  // list the taxa that fit, as in leaf=oval or leaf=oval,round
+  | identify(key: cli.File, observations: List<Text>)
 
 Command is cli.Cli
 
 table Exit    | code: u8 {
   refused_key | 1
   bad_request | 2
+  no_taxon    | 3
 }
 
 // Ends the run, with a line on standard error for each message.
@@ -24,11 +29,12 @@ fn refusal(file: cli.File, reasons: [Text]) -> Failure {
   Failure { exit: :refused_key, messages: reasons.map(reason => "{file}: {reason}") }
 }
 
-fn load(file: cli.File) -> Key {
-  bytes = io.read(file.path()) catch e {
-    fail Failure { exit: :bad_request, messages: [e.unquoted()] }
-  }
+fn bad_request(take message: Text) -> Failure {
+  Failure { exit: :bad_request, messages: [message] }
+}
 
+fn load(file: cli.File) -> Key {
+  bytes = io.read(file.path()) catch e { fail bad_request(e.unquoted()) }
   text = bytes.utf8() else fail refusal(file, ["the key isn't UTF-8 text"])
   draft = key_file.parse(text) catch e { fail refusal(file, ["{e}"]) }
   Key.check(draft) catch flaws { fail refusal(file, flaws.describe(draft)) }
@@ -44,9 +50,48 @@ fn check(file: cli.File) {
   print("{couplets} and {taxa}. Every couplet can be reached, and no path loops.")
 }
 
+fn observe_all(edit found: Specimen, observations: [Text]) {
+  var observed = Set<Text>()
+  for observation in observations {
+    (before, some(list)) = observation.cut('=')
+      else fail bad_request("expected CHARACTER=STATE, but got '{observation}'")
+    character = names.tidy(before)
+    states = names.split_list(list)
+    (if states == ["?"] {
+      found.forget(character)
+    } else {
+      found.observe(character, states)
+    }) catch e {
+      fail bad_request("{e}")
+    }
+
+    // To keep only the last would drop the taxa that fit the first, when either may be meant.
+    if not observed.add(names.identity(character)) {
+      fail bad_request("'{character}' is observed twice; put commas between its possible states")
+    }
+  }
+}
+
+fn identify(file: cli.File, observations: [Text]) {
+  key = load(file)
+  var found = Specimen.new(key)
+  observe_all(edit found, observations)
+
+  taxa = found.candidates()
+  dead_ends = found.dead_ends().map(number => "no choice fits at couplet {number}")
+  if taxa.is_empty() {
+    fail Failure { exit: :no_taxon, messages: ["no taxon fits"] + dead_ends }
+  }
+
+  print("Candidates ({taxa.size} of {key.draft.taxa.size}):")
+  for taxon in taxa { print("  {taxon}") }
+  for dead_end in dead_ends { print("Note: {dead_end}.") }
+}
+
 fn run(command: Command) {
   match command {
     :check(file) => check(file)
+    :identify(file, observations) => identify(file, observations)
   }
 }
 

@@ -44,6 +44,56 @@ test "a file that isn't a key is refused, and one that's missing is a bad reques
   })
 }
 
+test "identify lists the taxa that fit known, narrowed and unknown characters" with scenarios {
+  with_tool(() => {
+    expect run_command("identify trees.key foliage=needles needles=paired").stdout
+      == "Candidates (1 of 11):\n  Scots pine\n"
+    expect run_command("identify trees.key foliage=needles needles=tufted,single").stdout
+      == "Candidates (2 of 11):\n  Yew\n  Larch\n"
+    expect run_command("identify trees.key foliage=needles needles=?").stdout
+      == "Candidates (3 of 11):\n  Yew\n  Scots pine\n  Larch\n"
+  })
+}
+
+test "identify says where the specimen fits no choice" with scenarios {
+  with_tool(() => {
+    odd_tree = "identify trees.key foliage=broad arrangement=opposite margin=smooth"
+    expect run_command("{odd_tree} leaf=simple")
+      == failure(3, ["no taxon fits", "no choice fits at couplet 6"])
+    expect run_command("{odd_tree} 'leaflets=in rows'").stdout
+      == "Candidates (1 of 11):\n  Ash\nNote: no choice fits at couplet 6.\n"
+  })
+}
+
+test "identify won't use a flawed key, even if the specimen would miss the flaws" with scenarios {
+  with_tool(() => {
+    expect run_command("identify flawed.key legs=eight") == run_command("check flawed.key")
+  })
+}
+
+table Mistake     | observations: Str    | message: Str {
+  no_state        | "leaf"               | "expected CHARACTER=STATE, but got 'leaf'"
+  blank_state     | "leaf="              | "'' isn't a state of 'leaf', which may be simple, compound"
+  wrong_state     | "leaf=simple,?"      | "'?' isn't a state of 'leaf', which may be simple, compound"
+  wrong_character | "laef=simple"        | "the key has no character 'laef'"
+  wrong_unknown   | "laef=?"             | "the key has no character 'laef'"
+  repeated        | "leaf=simple Leaf=?" | "'Leaf' is observed twice; put commas between its possible states"
+}
+
+test "a mistaken observation is refused" with scenarios {
+  mistake = each(Mistake.all)
+  with_tool(() => {
+    expect run_command("identify trees.key {mistake.observations}") == failure(2, [mistake.message])
+  })
+}
+
+test "a key can't send escapes to the terminal" with scenarios {
+  with_tool(() => {
+    write_file("k", "character a: x, y\n1. a = x -> \u{1b}[2J\na = y -> Jay")
+    expect run_command("identify k a=x").stdout == "Candidates (1 of 2):\n  \u{fffd}[2J\n"
+  })
+}
+
 test "a reader that goes away ends the tool with 141" with scenarios {
   with_tool(() => {
     process = start_command("check trees.key")

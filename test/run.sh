@@ -27,6 +27,10 @@ expect_exit 1 "$PROGRAM" check "$examples/flawed.key"
 expect_text err "couplet 4 can't be reached from couplet 1"
 expect_text err 'a path loops: 2 -> 3 -> 2'
 
+expect_exit 0 "$PROGRAM" identify "$examples/trees.key" foliage=broad arrangement=opposite \
+  leaf=compound 'leaflets = in a fan'
+printf 'Candidates (1 of 11):\n  Horse chestnut\n' | diff - out
+
 expect_exit 2 "$PROGRAM" check missing
 expect_text err 'no such file or folder'
 
