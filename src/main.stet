@@ -3,6 +3,7 @@ import cli
 import io
 import printf
 import system
+import ./advice
 import ./key { Key }
 import ./key_file
 import ./names
@@ -12,9 +13,14 @@ import ./specimen { Specimen }
 type Command =
   | check(key: cli.File)  // look for mistakes, loops and stranded couplets
   // list the taxa that fit, as in leaf=oval or leaf=oval,round
-  | identify(key: cli.File, observations: List<Text>)
+  | identify(key: cli.File, observations: List<Text>, Identify)
+
+data Identify {
+  suggest: Size = 3,  // how many observations to suggest
+}
 
 Command is cli.Cli
+Identify is cli.Cli { suggest as "-s --suggest N" }
 
 table Exit    | code: u8 {
   refused_key | 1
@@ -72,7 +78,24 @@ fn observe_all(edit found: Specimen, observations: [Text]) {
   }
 }
 
-fn identify(file: cli.File, observations: [Text]) {
+fn print_advice(found: Specimen, candidate_count: Size, limit: Size) {
+  open = advice.suggestions(found)
+  useful = open.filter(suggestion => suggestion.can_narrow)
+  if not useful.is_empty() {
+    print("Look next at (with the candidates that each state would leave):")
+    for suggestion in useful.first_items(limit) {
+      outcomes = suggestion.outcomes.map(outcome => "{outcome.state} ({outcome.candidates_left})")
+      print("  {suggestion.character}: {outcomes.join(", ")}")
+    }
+  } else if candidate_count > 1 and open.is_empty() {
+    print("No further observation can tell these apart.")
+  } else if candidate_count > 1 {
+    print("No one observation would narrow these, but several together may:")
+    for suggestion in open.first_items(limit) { print("  {suggestion.character}") }
+  }
+}
+
+fn identify(file: cli.File, observations: [Text], options: Identify) {
   key = load(file)
   var found = Specimen.new(key)
   observe_all(edit found, observations)
@@ -86,12 +109,13 @@ fn identify(file: cli.File, observations: [Text]) {
   print("Candidates ({taxa.size} of {key.draft.taxa.size}):")
   for taxon in taxa { print("  {taxon}") }
   for dead_end in dead_ends { print("Note: {dead_end}.") }
+  if options.suggest > 0 { print_advice(found, taxa.size, options.suggest) }
 }
 
 fn run(command: Command) {
   match command {
     :check(file) => check(file)
-    :identify(file, observations) => identify(file, observations)
+    :identify(file, observations, options) => identify(file, observations, options)
   }
 }
 

@@ -12,6 +12,12 @@ fn with_tool(scene: fn()) {
   })
 }
 
+const look_next = "Look next at (with the candidates that each state would leave):"
+
+fn printed(lines: [Str]) -> CommandResult {
+  CommandResult { stdout: lines.map(line => "{line}\n").join("") }
+}
+
 fn failure(exit_code: u8, messages: [Str]) -> CommandResult {
   CommandResult { exit_code, stderr: messages.map(message => "keynav: {message}\n").join("") }
 }
@@ -48,9 +54,9 @@ test "identify lists the taxa that fit known, narrowed and unknown characters" w
   with_tool(() => {
     expect run_command("identify trees.key foliage=needles needles=paired").stdout
       == "Candidates (1 of 11):\n  Scots pine\n"
-    expect run_command("identify trees.key foliage=needles needles=tufted,single").stdout
+    expect run_command("identify trees.key -s 0 foliage=needles needles=tufted,single").stdout
       == "Candidates (2 of 11):\n  Yew\n  Larch\n"
-    expect run_command("identify trees.key foliage=needles needles=?").stdout
+    expect run_command("identify trees.key -s 0 foliage=needles needles=?").stdout
       == "Candidates (3 of 11):\n  Yew\n  Scots pine\n  Larch\n"
   })
 }
@@ -60,8 +66,65 @@ test "identify says where the specimen fits no choice" with scenarios {
     odd_tree = "identify trees.key foliage=broad arrangement=opposite margin=smooth"
     expect run_command("{odd_tree} leaf=simple")
       == failure(3, ["no taxon fits", "no choice fits at couplet 6"])
-    expect run_command("{odd_tree} 'leaflets=in rows'").stdout
-      == "Candidates (1 of 11):\n  Ash\nNote: no choice fits at couplet 6.\n"
+    expect run_command("{odd_tree} 'leaflets=in rows'") == printed([
+      "Candidates (1 of 11):",
+      "  Ash",
+      "Note: no choice fits at couplet 6.",
+      look_next,
+      "  leaf: simple (0), compound (1)",
+    ])
+  })
+}
+
+test "identify suggests the best observations, up to the limit" with scenarios {
+  with_tool(() => {
+    expect run_command(
+      "identify trees.key --suggest 2 foliage=broad leaf=simple margin=lobed,smooth"
+    )
+      == printed([
+        "Candidates (4 of 11):",
+        "  Sycamore",
+        "  Oak",
+        "  Holly",
+        "  Beech",
+        look_next,
+        "  margin: smooth (2), lobed (2)",
+        "  arrangement: opposite (1), alternate (3)",
+      ])
+  })
+}
+
+test "identify says when no one observation would help" with scenarios {
+  with_tool(() => {
+    write_file(
+      "k",
+      """
+        character sex: male, female
+        character color: dark, pale
+        1. sex = male; color = dark -> Ruff
+           sex = female; color = pale -> Ruff
+           sex = male; color = pale -> Phalarope
+           sex = female -> Phalarope
+        """,
+    )
+    both = ["Candidates (2 of 2):", "  Ruff", "  Phalarope"]
+    expect run_command("identify k sex=female color=pale")
+      == printed(both + ["No further observation can tell these apart."])
+    write_file(
+      "k",
+      """
+        character sex: male, female
+        character color: dark, pale
+        1. sex = male; color = dark -> Ruff
+           sex = female; color = pale -> Ruff
+           sex = male; color = pale -> Phalarope
+           sex = female; color = dark -> Phalarope
+        """,
+    )
+    expect run_command("identify k") == printed(
+      both
+        + ["No one observation would narrow these, but several together may:", "  sex", "  color"]
+    )
   })
 }
 

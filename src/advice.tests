@@ -1,0 +1,54 @@
+import ./key { Key }
+import ./key_file
+
+const trees: [u8] = embed "../examples/trees.key"
+
+fn key_of(text: Str) -> Key { Key.check(key_file.parse(text)) }
+
+// Gives each suggestion as in "color 2 1", with the candidates that each state would leave.
+fn summary(found: Specimen) -> List<Text> {
+  suggestions(found).map(suggestion => {
+    counts = suggestion.outcomes.map(outcome => "{outcome.candidates_left}")
+    "{suggestion.character} {counts.join(" ")}"
+  })
+}
+
+test "the best worst case comes first, and then the best average" {
+  key = key_of(trees.utf8_lossy())
+  var tree = Specimen.new(key)
+  tree.observe("foliage", ["broad"])
+  expect summary(tree)
+    == ["arrangement 3 5", "leaf 5 3", "margin 5 4 5 4", "leaflets 7 6", "texture 8 7"]
+}
+
+test "a narrowed character offers only its remaining states, and a known one isn't offered" {
+  key = key_of(trees.utf8_lossy())
+  var tree = Specimen.new(key)
+  tree.observe("foliage", ["needles"])
+  tree.observe("needles", ["tufted", "single", "tufted"])
+  outcomes: List<Outcome> = [
+    Outcome { state: "single", candidates_left: 1 },
+    Outcome { state: "tufted", candidates_left: 1 },
+  ]
+  expect suggestions(tree) == [Suggestion { character: "needles", outcomes, can_narrow: true }]
+  tree.observe("needles", ["single", "single"])
+  expect suggestions(tree).is_empty()
+}
+
+test "characters that only narrow together are still offered" {
+  key = key_of("""
+    character sex: male, female
+    character color: dark, pale
+    1. sex = male -> 2
+       sex = female -> 3
+    2. color = dark -> Ruff
+       color = pale -> Phalarope
+    3. color = dark -> Phalarope
+       color = pale -> Ruff
+    """)
+  var bird = Specimen.new(key)
+  expect summary(bird) == ["sex 2 2", "color 2 2"]
+  expect suggestions(bird).all(suggestion => not suggestion.can_narrow)
+  bird.observe("sex", ["male"])
+  expect summary(bird) == ["color 1 1"]
+}
