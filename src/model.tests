@@ -1,0 +1,152 @@
+// Compares the library with a model that's written from the spec, and calls none of its code. Keys
+// are generated as plain values, and reach the library as text, so the parser and the lookup of
+// names are covered too.
+import random
+import ./advice
+import ./key { Key }
+import ./key_file
+import ./specimen { Specimen }
+
+// With so few of each, routes often meet, and ask about a character again.
+const characters: List<Text> = ["color", "leaf shape", "size"]
+const states: List<Text> = ["one", "two", "three"]
+const taxa: List<Text> = ["Ash", "Beech", "Elm", "Holly", "Oak"]
+
+// The states that each character may have, or that a choice accepts.
+type States = Map<Text, List<Text>>
+type ModelLead = couplet(Int) | taxon(Text)
+data ModelChoice { accepts: States, lead: ModelLead }
+
+// The choices of each couplet. Couplet 0 is the start.
+type ModelKey = List<List<ModelChoice>>
+
+// Picks one item or more, in any order.
+fn some_of(edit rng: random.Rng, items: [Text]) -> List<Text> {
+  var picked = copy items
+  rng.shuffle(edit picked)
+  picked.truncate(1 + rng.below(picked.size))
+  picked
+}
+
+fn random_states(edit rng: random.Rng) -> States {
+  var chosen = States()
+  for character in some_of(edit rng, characters) { chosen[character] = some_of(edit rng, states) }
+  chosen
+}
+
+// Each couplet leads to the next, so none is stranded, and only leads forward, so none loops.
+fn random_key(edit rng: random.Rng) -> ModelKey {
+  count = 1 + rng.below(6)
+  var key = ModelKey()
+  for at in 0..count {
+    var choices = List<ModelChoice>()
+    later = count - at - 1
+    for nth in 0..2 + rng.below(3) {
+      lead: ModelLead = if later > 0 and nth == 0 {
+        :couplet(at + 1)
+      } else if later > 0 and rng.below(3) == 0 {
+        :couplet(at + 1 + rng.below(later))
+      } else {
+        :taxon(taxa[rng.below(taxa.size)])
+      }
+
+      choices.push(ModelChoice { accepts: random_states(edit rng), lead })
+    }
+
+    rng.shuffle(edit choices)
+    key.push(choices)
+  }
+
+  key
+}
+
+// The couplets are numbered downward, so that a number can't pass for a position.
+fn number_of(couplet: Int) -> Int { 50 - couplet }
+
+fn text_of(key: ModelKey) -> Text {
+  var text = characters.map(name => "character {name}: {states.join(", ")}\n").join("")
+  for at, choices in key {
+    text.add("{number_of(at)}. ")
+    for choice in choices {
+      conditions = choice.accepts.map((name, accepted) => "{name} = {accepted.join(", ")}")
+      lead = match choice.lead {
+        :couplet(next) => "{number_of(next)}"
+        :taxon(name) => name
+      }
+
+      text.add("{conditions.join("; ")} -> {lead}\n")
+    }
+  }
+
+  text
+}
+
+type Answer { taxa: Set<Text> = Set(), dead_ends: Set<Int> = Set() }
+
+// Follows every allowed choice, one path at a time.
+fn follow(key: ModelKey, seen: States, at: Int, edit answer: Answer) {
+  allowed = key[at].filter(choice => choice.accepts.all((name, accepted) => {
+    not seen.has(name) or accepted.any(state => seen[name].has(state))
+  }))
+
+  if allowed.is_empty() { _ = answer.dead_ends.add(number_of(at)) }
+  for choice in allowed {
+    match choice.lead {
+      :couplet(next) => follow(key, seen, next, edit answer)
+      :taxon(name) => { _ = answer.taxa.add(name) }
+    }
+  }
+}
+
+fn model_answer(key: ModelKey, seen: States) -> Answer {
+  var answer = Answer {}
+  follow(key, seen, 0, edit answer)
+  answer
+}
+
+// Every character that isn't suggested has to be one that can't narrow the answer.
+fn expect_the_models_advice(found: Specimen, model: ModelKey, seen: States) {
+  suggestions = advice.suggestions(found)
+  count_now = model_answer(model, seen).taxa.size
+  for name in characters {
+    possible = states.filter(state => not seen.has(name) or seen[name].has(state))
+    outcomes = possible.map(state => {
+      var surer = copy seen
+      surer[name] = [state]
+      advice.Outcome { state, candidates_left: model_answer(model, surer).taxa.size }
+    })
+
+    can_narrow = outcomes.any(outcome => outcome.candidates_left < count_now)
+    if suggestions.first_where(suggestion => suggestion.character == name) is some(offered) {
+      expect offered == advice.Suggestion { character: name, outcomes, can_narrow }
+    } else {
+      expect not can_narrow
+    }
+  }
+
+  worst_cases =
+    suggestions.map(offered => offered.outcomes.map(one => one.candidates_left).max() else 0)
+  expect worst_cases.is_sorted()
+}
+
+test "candidates, dead ends and advice match the model, as observations come and go" (seed: u64) {
+  var rng = random.new(seed)
+  model = random_key(edit rng)
+  key = Key.check(key_file.parse(text_of(model)))
+  var found = Specimen.new(key), seen = States()
+  for _ in 0..8 {
+    expected = model_answer(model, seen)
+    expect found.candidates().sorted() == expected.taxa.keys().sorted()
+    expect found.dead_ends().sorted() == expected.dead_ends.keys().sorted()
+    expect_the_models_advice(found, model, seen)
+
+    name = characters[rng.below(characters.size)]
+    if rng.below(4) == 0 {
+      found.forget(name)
+      _ = seen.swap_remove(name)
+    } else {
+      seen[name] = some_of(edit rng, states)
+      found.observe(name, seen[name])
+    }
+  }
+}
