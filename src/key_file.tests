@@ -77,3 +77,12 @@ test error_in_choice {
   "color = red -> 2a"         => "line 3: '2a' isn't a couplet number; if it's a taxon, put it in double quotes"
   "color = red ->"            => "line 3: expected a couplet number or a taxon after '->'"
 }
+
+test "a name can have a period or quotes in it" {
+  draft = parse("""
+    character no. of legs: 6, 8
+    1. no. of legs = 6 -> "Small" or "Large"
+       no. of legs = 8 -> Araneus sp.
+    """)
+  expect draft.couplets.size == 1 and draft.taxa == [`"Small" or "Large"`, "Araneus sp."]
+}

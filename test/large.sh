@@ -1,0 +1,33 @@
+#!/bin/sh
+# Runs the built program, $PROGRAM, on keys that are far larger and deeper than any in print.
+set -eu
+
+# Writes a key of $1 couplets, each with its own character. Each names a taxon or leads on to the
+# next, and the last leads to $2.
+chain() {
+  awk -v count="$1" -v last="$2" 'BEGIN {
+    for (i = 1; i <= count; i++) {
+      printf "character c%d: yes, no\n", i
+      printf "%d. c%d = yes -> Taxon %d\n", i, i, i
+      printf "c%d = no -> %s\n", i, (i < count ? i + 1 : last)
+    }
+  }'
+}
+
+chain 200000 Last > deep.key
+"$PROGRAM" check deep.key | grep -q '^200,000 couplets and 200,001 taxa'
+"$PROGRAM" identify deep.key --suggest 0 c1=no c150000=yes > out
+test "$(head -n 1 out)" = 'Candidates (149999 of 200001):'
+test "$(tail -n 1 out)" = '  Taxon 150000'
+
+chain 200000 2 > loop.key
+code=0
+"$PROGRAM" check loop.key 2> err || code=$?
+test "$code" = 1
+grep -q 'a path loops: 2 -> 3 -> .* -> 200000 -> 2$' err
+
+# Both choices of each couplet lead to the next, so there are 2^5000 routes.
+chain 5000 Last | awk '/yes ->/ && $1 != "5000." { $6 = $7 + 1; NF = 6 } { print }' > ladder.key
+"$PROGRAM" identify ladder.key > out
+test "$(head -n 1 out)" = 'Candidates (2 of 2):'
+test "$(tail -n 1 out)" = '  c5000: yes (1), no (1)'
