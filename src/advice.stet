@@ -42,9 +42,11 @@ pub fn suggestions(found: Specimen) -> List<Suggestion> {
   all
 }
 
+// A state that leaves nothing isn't counted. A specimen that the key covers won't have it, so it
+// would only flatter a character that can't tell the candidates apart.
 fn Suggestion.worst_and_average(self) -> (Int, F64) {
-  counts = @outcomes.map(outcome => Int(outcome.candidates_left))
-  worst = counts.max() else panic("a suggestion has two or more outcomes")
+  counts = @outcomes.map(outcome => Int(outcome.candidates_left)).filter(count => count > 0)
+  worst = counts.max() else return (0, 0.0)
   (worst, F64(counts.sum()) / F64(counts.size))
 }
 

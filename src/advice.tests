@@ -21,6 +21,15 @@ test "the best worst case comes first, and then the best average" {
     == ["arrangement 3 5", "leaf 5 3", "margin 5 4 5 4", "leaflets 7 6", "texture 8 7"]
 }
 
+test "a character that can only rule out everything comes after those that tell taxa apart" {
+  key = key_of(trees.utf8_lossy())
+  var tree = Specimen.new(key)
+  tree.observe("foliage", ["broad"])
+  tree.observe("leaf", ["simple"])
+  tree.observe("margin", ["smooth", "spiny"])
+  expect summary(tree) == ["margin 2 1", "texture 2 1", "arrangement 0 2"]
+}
+
 test "a narrowed character offers only its remaining states, and a known one isn't offered" {
   key = key_of(trees.utf8_lossy())
   var tree = Specimen.new(key)
