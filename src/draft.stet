@@ -29,7 +29,11 @@ pub data Draft { characters: List<Character>, couplets: List<Couplet>, taxa: Lis
     every couplet in couplets {
       every choice in couplet.choices {
         every condition in choice.conditions {
-          condition.character < characters.size and condition.states.size > 0
+          condition.character < characters.size
+            and condition.states.size > 0
+            and every state in condition.states {
+              state < characters[condition.character].states.size
+            }
         }
       }
     }
