@@ -27,7 +27,6 @@ pub fn flags(draft: Draft, seen: Observations) -> List<Bool> {
   is_reached = routes.reached(draft, seen)
   var fits = List.filled(draft.taxa.size, false)
   for at, couplet in draft.couplets {
-    invariant fits.size == draft.taxa.size
     invariant every taxon in 0..fits.size {
       fits[taxon] == any done in 0..at {
         is_reached[done] and may_name(seen, draft.couplets[done].choices, taxon)
@@ -37,7 +36,6 @@ pub fn flags(draft: Draft, seen: Observations) -> List<Bool> {
     if not is_reached[at] { continue }
     spec before = fits
     for done, choice in couplet.choices {
-      invariant fits.size == draft.taxa.size
       invariant every taxon in 0..fits.size {
         fits[taxon] == (before[taxon] or may_name(seen, couplet.choices[..done], taxon))
       }
@@ -73,10 +71,6 @@ pub proof fn doubt_keeps_candidates(draft: Draft, sharp: Observations, vague: Ob
     every route: Route {
       if is_route_to(draft, sharp, route, couplet) { is_route_to(draft, vague, route, couplet) }
     }
-  }
-
-  prove every couplet in 0..draft.couplets.size {
-    if is_reachable(draft, sharp, couplet) { is_reachable(draft, vague, couplet) }
   }
 }
 

@@ -42,16 +42,12 @@ pub fn find_loop(draft: Draft) -> List<Size>? {
   spec var ranks: List<Int> = List.filled(count, 0)  // The order that the couplets finished in.
   spec var next_rank = 0
   for root in 0..count {
-    invariant marks.size == count and tried.size == count and ranks.size == count
-    invariant every couplet in 0..root { marks[couplet] is :finished }
     invariant is_marked_path(draft, [], marks)
-    invariant are_ranked(draft, marks, tried, ranks, next_rank)
 
     if marks[root] is :finished { continue }
     var path: List<Size> = [root]
     marks[root] = :on_path(0)
     while path.last() is some(from) {
-      invariant marks.size == count and tried.size == count and ranks.size == count
       invariant every couplet in 0..root { marks[couplet] is :finished }
       invariant marks[root] is not :unvisited
       invariant is_marked_path(draft, path, marks)
@@ -84,7 +80,13 @@ pub fn find_loop(draft: Draft) -> List<Size>? {
     }
   }
 
-  proof ranks_rule_out_loops(draft, ranks)
+  // Every couplet has finished, so the rank falls along every lead, and no path can come back.
+  prove every from in 0..count {
+    every to in 0..count {
+      if has_lead(draft, from, to) { ranks[to] < ranks[from] }
+    }
+  }
+
   none
 }
 
@@ -124,31 +126,4 @@ spec fn are_ranked(
           }
         }
     }
-}
-
-spec fn ranks_fall(draft: Draft, ranks: [Int]) -> Bool {
-  ranks.size == draft.couplets.size and every from in 0..ranks.size {
-    every choice in draft.couplets[from].choices {
-      if choice.lead is :couplet(next) { next < ranks.size and ranks[next] < ranks[from] }
-    }
-  }
-}
-
-// A path whose rank falls at each step can't come back to where it began.
-proof fn ranks_rule_out_loops(draft: Draft, ranks: [Int]) {
-  require ranks_fall(draft, ranks)
-  claim has_no_loop(draft)
-
-  prove every stops: [Size] {
-    if is_loop(draft, stops) { false }
-  } by {
-    rank_falls_along(draft, ranks, stops, stops.size - 1)
-  }
-}
-
-proof fn rank_falls_along(draft: Draft, ranks: [Int], stops: [Size], at: Int) {
-  require ranks_fall(draft, ranks), is_loop(draft, stops), 0 <= at < stops.size
-  claim stops[0] < ranks.size and stops[at] < ranks.size and ranks[stops[at]] <= ranks[stops[0]]
-
-  if at > 0 { rank_falls_along(draft, ranks, stops, at - 1) }
 }

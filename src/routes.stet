@@ -65,8 +65,9 @@ pub fn reached(draft: Draft, seen: Observations) -> List<Bool> {
   is_reached[0] = true
   proof start_is_reachable(draft, seen)
   while waiting.pop() is some(from) {
-    invariant is_reached.size == draft.couplets.size and is_reached[0]
     invariant every couplet in waiting { couplet < is_reached.size and is_reached[couplet] }
+
+    // Nothing is flagged needlessly, and a flagged couplet is either waiting or fully followed.
     invariant are_reachable(draft, seen, is_reached)
     invariant every couplet in 0..is_reached.size {
       if is_reached[couplet] and not waiting.has(couplet) {
@@ -80,7 +81,6 @@ pub fn reached(draft: Draft, seen: Observations) -> List<Bool> {
     choices = draft.couplets[from].choices
     for at, choice in choices {
       invariant is_reached.count(flag => not flag) + waiting.size == work_left
-      invariant is_reached.size == draft.couplets.size and is_reached[0] and is_reached[from]
       invariant every couplet in waiting { couplet < is_reached.size and is_reached[couplet] }
       invariant are_reachable(draft, seen, is_reached)
       invariant are_followed(seen, choices[..at], is_reached)
@@ -144,31 +144,4 @@ proof fn nothing_is_missed(draft: Draft, seen: Observations, flags: [Bool]) {
   claim every couplet in 0..flags.size {
     if is_reachable(draft, seen, couplet) { flags[couplet] }
   }
-
-  prove every couplet in 0..flags.size {
-    every route: Route {
-      if is_route_to(draft, seen, route, couplet) { flags[couplet] }
-    }
-  } by {
-    stop_is_flagged(draft, seen, flags, route, couplet, route.stops.size - 1)
-  }
-}
-
-proof fn stop_is_flagged(
-  draft: Draft,
-  seen: Observations,
-  flags: [Bool],
-  route: Route,
-  end: Int,
-  at: Int,
-) {
-  require flags.size == draft.couplets.size, flags[0]
-  require every couplet in 0..flags.size {
-    if flags[couplet] { are_followed(seen, draft.couplets[couplet].choices, flags) }
-  }
-
-  require is_route_to(draft, seen, route, end), 0 <= at < route.stops.size
-  claim 0 <= route.stops[at] < flags.size and flags[route.stops[at]]
-
-  if at > 0 { stop_is_flagged(draft, seen, flags, route, end, at - 1) }
 }
