@@ -11,13 +11,15 @@
 5. If my key is refused for that, the stranded couplets and the loop that I'm shown are really there.
 6. When I'm told how many candidates an observation would leave, making it leaves that many.
 7. A misspelled character or state is refused, and never quietly changes the answer.
+8. However my key was made, each couplet has two or more choices about characters, and a name or a couplet's number means just one thing.
 
 ## Other rules
 - Candidates are listed in the order that the key first names them, and spelled as they are there.
 - Only the first mistake in a key's text is reported. Once it can be read, every stranded couplet is shown, along with one loop, which may be among the stranded couplets.
 - `identify` refuses a flawed key, even if this specimen wouldn't meet the flaw.
 - A lead to a couplet that doesn't exist is refused, and so is a choice that names one character twice. Couplet numbers needn't be in order. A character or a state needn't be used.
-- No name can contain `->`. A character's name can't contain `:`, `=` or `;`, or begin like a comment or a couplet. A state can't contain `,` or `;`, or be `?`.
+- A draft that's built by hand is refused if two characters, two states of one character or two taxa have the same name, two couplets have the same number, a couplet has fewer than two choices, or a choice asks about no character or about one twice. One such defect is shown, along with any stranded couplets and loop.
+- In a key's text, no name can contain `->`. A character's name can't contain `:`, `=` or `;`, or begin like a comment or a couplet. A state can't contain `,` or `;`, or be `?`.
 - The command refuses two observations of one character. In the library, the later one replaces the earlier.
 - Suggestions that tie at worst are ranked by their average, over the states that leave any candidate, and then by the order of their declarations.
 - The command suggests only characters that can rule out a candidate by themselves, even if there's just one left to confirm. If there are none and several candidates remain, it lists the characters that are still open, or says that nothing can tell the candidates apart.

@@ -14,7 +14,7 @@ pub data Choice { conditions: List<Condition>, lead: Lead }
 
 pub data Couplet { number: Int, choices: List<Choice> }
 
-// A key that hasn't been checked for loops and stranded couplets. It starts at its first couplet.
+// A key that hasn't been through Key.check. It starts at its first couplet.
 pub data Draft { characters: List<Character>, couplets: List<Couplet>, taxa: List<Text> }
   where couplets.size > 0,
     // Every position refers to something, and no condition is impossible to meet.

@@ -2,18 +2,21 @@
 
 must only panic explicitly
 
+import ./defects { Defect, has_defect, is_well_formed }
 import ./draft { Draft }
 import ./loops { has_no_loop, is_loop }
 import ./routes { Observations, is_reachable }
 
 pub type Key { pub readonly draft: Draft }
+  claim is_well_formed(@draft)
   claim has_no_stranded_couplet(@draft)
   claim has_no_loop(@draft)
 
-// Why a draft can't be used. These are positions in its list of couplets.
+// Why a draft can't be used. Couplets are given by their positions in its list.
 pub data Flaws {
   stranded: List<Size>,     // Every couplet that can't be reached from the start.
   loop_stops: List<Size>?,  // One loop, if there are any. The last leads back to the first.
+  defect: Defect? = none,   // One defect, if there are any. A draft that was parsed has none.
 }
 
 pub spec fn is_stranded(draft: Draft, couplet: Int) -> Bool {
@@ -26,11 +29,16 @@ pub spec fn has_no_stranded_couplet(draft: Draft) -> Bool {
 
 pub fn Key.check(draft: Draft) -> Key fails Flaws {
   claim terminates
-  claim succeeds == (has_no_stranded_couplet(draft) and has_no_loop(draft))
+  claim succeeds
+    == (is_well_formed(draft) and has_no_stranded_couplet(draft) and has_no_loop(draft))
   claim if succeeds { result.draft == draft }
-  claim if fails Flaws { stranded, loop_stops } {
+  claim if fails Flaws { stranded, loop_stops, .. } {
     (every couplet: Size { stranded.has(couplet) == is_stranded(draft, couplet) })
       and if loop_stops is some(stops) { is_loop(draft, stops) } else { has_no_loop(draft) }
+  }
+
+  claim if fails Flaws { defect, .. } {
+    if defect is some(found) { has_defect(draft, found) } else { is_well_formed(draft) }
   }
 
   var stranded = List<Size>()
@@ -39,7 +47,11 @@ pub fn Key.check(draft: Draft) -> Key fails Flaws {
   }
 
   loop_stops = loops.find_loop(draft)
-  if not stranded.is_empty() or loop_stops is not none { fail Flaws { stranded, loop_stops } }
+  defect = defects.find_defect(draft)
+  if not stranded.is_empty() or loop_stops is not none or defect is not none {
+    fail Flaws { stranded, loop_stops, defect }
+  }
+
   Key { draft }
 }
 
@@ -55,10 +67,29 @@ pub fn Flaws.describe(self, draft: Draft) -> List<Text> {
     lines.push("a path loops: {numbers.join(" -> ")}")
   }
 
+  if @defect is some(defect) { lines.push(describe_defect(draft, defect)) }
   lines
 }
 
-fn number_of(draft: Draft, position: Size) -> Int {
-  couplet = draft.couplets.get(position) else panic("the flaws are another draft's")
-  couplet.number
+fn describe_defect(draft: Draft, defect: Defect) -> Text {
+  match defect {
+    :repeated_character(at) => "the character '{item(draft.characters, at).name}' is declared twice"
+    :repeated_state(position, at) => {
+      character = item(draft.characters, position)
+      "the state '{item(character.states, at)}' of '{character.name}' is declared twice"
+    }
+    :repeated_taxon(at) => "the taxon '{item(draft.taxa, at)}' is listed twice"
+    :repeated_number(at) => "two couplets have the number {number_of(draft, at)}"
+    :too_few_choices(at) => "couplet {number_of(draft, at)} needs two or more choices"
+    :no_conditions(at, choice) =>
+      "choice {choice + 1} of couplet {number_of(draft, at)} asks about no character"
+    :asks_twice(at, choice) =>
+      "choice {choice + 1} of couplet {number_of(draft, at)} asks about one character twice"
+  }
+}
+
+fn number_of(draft: Draft, position: Size) -> Int { item(draft.couplets, position).number }
+
+fn item<T>(items: [T], position: Size) -> read T {
+  items.get(position) else panic("the flaws are another draft's")
 }

@@ -8,6 +8,19 @@ pub fn tidy(name: Str) -> Text { unicode.words(name).join(" ") }
 // Two names are the same if these are. Case, spacing and how an accent was typed don't count.
 pub fn identity(name: Str) -> Text { unicode.name_key(tidy(name)) }
 
+pub spec fn same(a: Str, b: Str) -> Bool { identity(a) == identity(b) }
+
+// Whether the name at this position is the same as an earlier one.
+pub spec fn is_repeat(list: [Text], at: Int) -> Bool {
+  0 <= at < list.size and any earlier in 0..at { same(list[earlier], list[at]) }
+}
+
+pub spec fn are_distinct(list: [Text]) -> Bool {
+  every later, name in list {
+    every earlier in 0..later { not same(list[earlier], name) }
+  }
+}
+
 // Splits a list such as "lobed, toothed". A blank name is kept, for the caller to refuse.
 pub fn split_list(text: Str) -> List<Text> { text.split(',').map(name => tidy(name)) }
 
