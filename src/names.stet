@@ -3,7 +3,12 @@
 import unicode
 
 // Trims a name, and leaves one space between its words.
-pub fn tidy(name: Str) -> Text { unicode.words(name).join(" ") }
+pub fn tidy(name: Str) -> Text {
+  // Most names only need trimming, which is much quicker than splitting and joining them.
+  trimmed = name.trim()
+  is_tidy = trimmed.bytes.all(byte => byte is ' '..='~') and not trimmed.contains("  ")
+  if is_tidy { trimmed } else { unicode.words(name).join(" ") }
+}
 
 // Two names are the same if these are. Case, spacing and how an accent was typed don't count.
 pub fn identity(name: Str) -> Text { unicode.name_key(tidy(name)) }
@@ -30,3 +35,16 @@ expect identity("ros\u{e9}") == identity("rose\u{301}")
   and identity("ros\u{e9}") != identity("rose")
 
 expect split_list("dark  red,,blue ") == ["dark red", "", "blue"]
+
+test "tidying a name gives its words, whichever spaces are around them" {
+  pieces = ["", "a", "\u{e9}", " ", "\t", "\u{b}", "\u{1f}", "\u{7f}", "\u{a0}", "\u{2003}"]
+  for a in pieces {
+    for b in pieces {
+      for c in pieces {
+        for name in [a + b + c, "x{a}{b}{c}y"] {
+          expect tidy(name) == unicode.words(name).join(" ")
+        }
+      }
+    }
+  }
+}
