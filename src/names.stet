@@ -15,6 +15,10 @@ pub fn identity(name: Str) -> Text { unicode.name_key(tidy(name)) }
 
 pub spec fn same(a: Str, b: Str) -> Bool { identity(a) == identity(b) }
 
+pub spec fn is_among(name: Str, list: [Text]) -> Bool {
+  any other in list { same(other, name) }
+}
+
 // Whether the name at this position is the same as an earlier one.
 pub spec fn is_repeat(list: [Text], at: Int) -> Bool {
   0 <= at < list.size and any earlier in 0..at { same(list[earlier], list[at]) }

@@ -3,12 +3,19 @@
 must only panic explicitly
 
 import ./candidates { is_candidate }
+import ./draft { Character }
 import ./key { Key }
-import ./names
-import ./routes { Observations }
+import ./names { is_among }
+import ./routes { Observations, may_have }
 
 // It holds its key, so that its observations can't be read against another's characters.
 pub type Specimen { pub readonly key: read Key, pub readonly seen: Observations }
+  // Each observation leaves open some states of a character that the key has.
+  claim every position, states in @seen {
+    position < @key.draft.characters.size
+      and states.size > 0
+      and every state in states { state < @key.draft.characters[position].states.size }
+  }
 
 pub type BadObservation =
   | no_such_character(name: Text)
@@ -27,12 +34,39 @@ pub BadObservation is Shown {
 }
 
 // Every character is unknown at first.
-pub fn Specimen.new(key: Key) -> Specimen { Specimen { key, seen: Map() } }
+pub fn Specimen.new(key: Key) -> Specimen {
+  claim result.key.draft == key.draft and result.seen.is_empty()
+
+  Specimen { key, seen: Map() }
+}
+
+// Whether the typed names are this character's, and one or more of its states'.
+pub spec fn describes(declared: Character, character: Str, states: [Text]) -> Bool {
+  names.same(declared.name, character)
+    and states.size > 0
+    and every state in states { is_among(state, declared.states) }
+}
 
 // Records that the character has one of these states. Give one if it's known, and a few if it's
 // uncertain. This replaces what was observed of that character before.
 pub fn Specimen.observe(edit self, character: Str, states: [Text]) fails BadObservation {
+  spec characters = (old @key).draft.characters
+  claim succeeds == any declared in characters { describes(declared, character, states) }
   claim if fails { identical(self, old self) }
+  claim identical(@key, old @key)
+
+  // Just the named states of the named character are left open, and the others are left alone.
+  claim if succeeds {
+    every position, declared in characters {
+      if names.same(declared.name, character) {
+        @seen.has(position) and every state, name in declared.states {
+          may_have(@seen, position, state) == is_among(name, states)
+        }
+      } else {
+        @seen.get(position) == (old @seen).get(position)
+      }
+    }
+  }
 
   position = @find_character(character)
   declared = @key.draft.characters[position]
@@ -46,14 +80,30 @@ pub fn Specimen.observe(edit self, character: Str, states: [Text]) fails BadObse
 
 // Makes the character unknown again.
 pub fn Specimen.forget(edit self, character: Str) fails BadObservation {
+  spec characters = (old @key).draft.characters
+  claim succeeds == any declared in characters { names.same(declared.name, character) }
   claim if fails { identical(self, old self) }
+  claim identical(@key, old @key)
   claim candidates.is_no_surer(@seen, old @seen)
+  claim every position, declared in characters {
+    if names.same(declared.name, character) {
+      not @seen.has(position)
+    } else {
+      @seen.get(position) == (old @seen).get(position)
+    }
+  }
 
   _ = @seen.swap_remove(@find_character(character))
 }
 
 fn Specimen.find_character(self, name: Str) -> Size fails BadObservation {
-  claim if succeeds { result < @key.draft.characters.size }
+  spec characters = @key.draft.characters
+  claim succeeds == any declared in characters { names.same(declared.name, name) }
+  claim if succeeds {
+    result < characters.size and every position, declared in characters {
+      names.same(declared.name, name) == (position == result)
+    }
+  }
 
   wanted = names.identity(name)
   @key.draft.characters.find_where(character => names.identity(character.name) == wanted)

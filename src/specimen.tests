@@ -36,6 +36,18 @@ test "a misspelled observation is refused, and changes nothing" {
   expect tree.candidates() == ["Yew", "Scots pine", "Larch"]
 }
 
+// The proofs take for granted which names are the same, so that needs tests.
+test "a name that's nearly right is refused" {
+  key = tree_key()
+  var tree = Specimen.new(key)
+  character = each("", "leaflet", "leafletss", "leaf lets", "l\u{e9}aflets", "leaflets.")
+  state = each("", "in a", "fan", "in a fans", "in afan", "in-a-fan", "in a f\u{e0}n", "simple")
+  expect tree.observe(character, ["in a fan"]) fails :no_such_character(_)
+  expect tree.observe("leaflets", [state]) fails :no_such_state("leaflets", _, _)
+}
+
+expect "{BadObservation.no_states("leaf")}" == "'leaf' needs at least one state"
+
 test "a couplet where no choice fits is a dead end, if the specimen may get there" {
   key = tree_key()
   var tree = Specimen.new(key)
