@@ -35,7 +35,7 @@ pub BadObservation is Shown {
 
 // Every character is unknown at first.
 pub fn Specimen.new(key: Key) -> Specimen {
-  claim result.key.draft == key.draft and result.seen.is_empty()
+  claim identical(result.key, key) and result.seen.is_empty()
 
   Specimen { key, seen: Map() }
 }

@@ -1,0 +1,78 @@
+// Rules about several calls of the library, in the names that a user types. Each function makes
+// the calls and says whether the rule held, and it's proved that it always does. They aren't part
+// of the program.
+
+import ./candidates { is_no_surer, is_truthful, keys_out }
+import ./draft { Draft }
+import ./key { Key }
+import ./names { is_among }
+import ./specimen { Specimen, describes }
+
+// Whatever else was observed, giving more of a character's states keeps every candidate.
+pub fn more_states_keep_candidates(
+  start: Specimen,
+  character: Str,
+  fewer: [Text],
+  more: [Text],
+) -> Bool {
+  proved require every state in fewer { is_among(state, more) }
+  claim if succeeds { result }
+
+  var sure = copy start, unsure = copy start
+  sure.observe(character, fewer)
+  unsure.observe(character, more)
+  keeps_candidates(sure, unsure)
+}
+
+pub fn forgetting_keeps_candidates(sure: Specimen, character: Str) -> Bool {
+  claim if succeeds { result }
+
+  var unsure = copy sure
+  unsure.forget(character)
+  keeps_candidates(sure, unsure)
+}
+
+fn keeps_candidates(sure: Specimen, unsure: Specimen) -> Bool {
+  proved require identical(sure.key, unsure.key), is_no_surer(unsure.seen, sure.seen)
+  claim result
+
+  proof candidates.doubt_keeps_candidates(sure.key.draft, sure.seen, unsure.seen)
+  kept = unsure.candidates()
+  sure.candidates().all(taxon => kept.has(taxon))
+}
+
+pub data Observation { character: Text, states: List<Text> }
+
+// Whether the states that were typed include the one that the specimen really has.
+pub spec fn is_true_of(draft: Draft, actual: [Size], typed: Observation) -> Bool {
+  every position, declared in draft.characters {
+    if names.same(declared.name, typed.character) {
+      position < actual.size
+        and actual[position] < declared.states.size
+        and is_among(declared.states[actual[position]], typed.states)
+    }
+  }
+}
+
+// If all that was typed is true, the taxon that the specimen would key out to by hand is listed.
+pub fn true_taxon_is_listed(
+  key: Key,
+  observations: [Observation],
+  actual: [Size],
+  taxon: Size,
+  steps: Int,
+) -> Bool {
+  proved require every typed in observations { is_true_of(key.draft, actual, typed) }
+  proved require keys_out(key.draft, actual, 0, taxon, steps)
+  claim if succeeds { result }
+
+  var found = Specimen.new(key)
+  for typed in observations {
+    invariant identical(found.key, key) and is_truthful(found.seen, actual)
+
+    found.observe(typed.character, typed.states)
+  }
+
+  proof candidates.true_taxon_is_kept(key.draft, found.seen, actual, taxon, steps)
+  found.candidates().has(key.draft.taxa[taxon])
+}
