@@ -18,6 +18,11 @@ pub spec fn is_candidate(draft: Draft, seen: Observations, taxon: Int) -> Bool {
   }
 }
 
+// The candidates' positions in the draft's list of taxa, from first to last.
+pub spec fn positions(draft: Draft, seen: Observations) -> [Int] {
+  range_list(0, draft.taxa.size).filter(taxon => is_candidate(draft, seen, taxon))
+}
+
 // Returns a flag for each taxon, which is set if it's a candidate.
 pub fn flags(draft: Draft, seen: Observations) -> List<Bool> {
   claim terminates

@@ -3,10 +3,10 @@
 must only panic explicitly
 
 import ./candidates { is_candidate }
-import ./draft { Character }
+import ./draft { Character, Draft }
 import ./key { Key }
 import ./names { is_among }
-import ./routes { Observations, may_have }
+import ./routes { Observations, is_allowed, is_reachable, may_have }
 
 // It holds its key, so that its observations can't be read against another's characters.
 pub type Specimen { pub readonly key: read Key, pub readonly seen: Observations }
@@ -123,6 +123,10 @@ pub fn Specimen.candidates(self) -> List<Text> {
     }
   }
 
+  // They're in the key's order, and no name is listed twice.
+  claim result == candidates.positions(@key.draft, @seen).map(taxon => taxa[taxon])
+  claim names.are_distinct(result)
+
   fits = candidates.flags(@key.draft, @seen)
   var found = List<Text>()
   for taxon, name in @key.draft.taxa {
@@ -132,9 +136,20 @@ pub fn Specimen.candidates(self) -> List<Text> {
   found
 }
 
+pub spec fn is_dead_end(draft: Draft, seen: Observations, couplet: Int) -> Bool {
+  0 <= couplet < draft.couplets.size
+    and is_reachable(draft, seen, couplet)
+    and every choice in draft.couplets[couplet].choices { not is_allowed(seen, choice) }
+}
+
 // The numbers of the couplets that the specimen may get to, but where it fits no choice. Either an
 // observation is wrong, that route isn't the specimen's, or the key doesn't cover it.
 pub fn Specimen.dead_ends(self) -> List<Int> {
+  spec couplets = @key.draft.couplets
+  claim result == range_list(0, couplets.size)
+    .filter(at => is_dead_end(@key.draft, @seen, at))
+    .map(at => couplets[at].number)
+
   is_reached = routes.reached(@key.draft, @seen)
   var numbers = List<Int>()
   for at, couplet in @key.draft.couplets {
