@@ -2,7 +2,7 @@
 
 import ./candidates
 import ./draft { Draft }
-import ./routes { Observations }
+import ./routes { Observations, may_have }
 import ./specimen { Specimen }
 
 // How many candidates would be left, if a character were found to have this state.
@@ -14,12 +14,75 @@ pub data Suggestion {
   can_narrow: Bool,         // If not, the character may still help together with others.
 }
 
+// Whether `after` says that the character has this state, and otherwise just what `before` does.
+pub spec fn is_narrowed(
+  after: Observations,
+  before: Observations,
+  character: Size,
+  state: Size,
+) -> Bool {
+  every other: Size {
+    every its_state: Size {
+      may_have(after, other, its_state)
+        == if other == character { its_state == state } else { may_have(before, other, its_state) }
+    }
+  }
+}
+
+// Whether finding that the character has this state would leave this many candidates.
+pub spec fn would_leave(
+  draft: Draft,
+  seen: Observations,
+  character: Size,
+  state: Size,
+  count: Int,
+) -> Bool {
+  opaque
+  every after: Observations {
+    if is_narrowed(after, seen, character, state) {
+      candidates.positions(draft, after).size == count
+    }
+  }
+}
+
+// Whether the suggestion is about this character, and gives the right count for each open state.
+pub spec fn is_right(
+  draft: Draft,
+  seen: Observations,
+  character: Size,
+  suggestion: Suggestion,
+) -> Bool {
+  character < draft.characters.size
+    and suggestion.character == draft.characters[character].name
+    and (every outcome in suggestion.outcomes {
+      any state in 0..draft.characters[character].states.size {
+        draft.characters[character].states[state] == outcome.state
+          and may_have(seen, character, state)
+          and would_leave(draft, seen, character, state, outcome.candidates_left)
+      }
+    })
+    and (every state, name in draft.characters[character].states {
+      if may_have(seen, character, state) {
+        any outcome in suggestion.outcomes { outcome.state == name }
+      }
+    })
+    and suggestion.can_narrow == any outcome in suggestion.outcomes {
+      outcome.candidates_left < candidates.positions(draft, seen).size
+    }
+}
+
 // Returns the uncertain characters that the specimen's open routes ask about. No other character
 // can change the answer. The best comes first: it leaves the fewest candidates at worst, and then
 // on average. Ties are in the order that the key declares them.
 //
 // This runs the key once for each possible state of each of those characters.
 pub fn suggestions(found: Specimen) -> List<Suggestion> {
+  claim every suggestion in result {
+    any character in 0..found.key.draft.characters.size {
+      is_right(found.key.draft, found.seen, character, suggestion)
+    }
+  }
+
   draft = found.key.draft
   candidates_now = count_candidates(draft, found.seen)
   var all = List<Suggestion>()
@@ -27,19 +90,59 @@ pub fn suggestions(found: Specimen) -> List<Suggestion> {
     states = possible_states(draft, found.seen, position)
     if not is_asked or states.size < 2 { continue }
 
-    character = draft.characters[position]
-    var trial = copy found.seen
-    outcomes = states.map(state => {
-      trial[position] = [state]
-      Outcome { state: character.states[state], candidates_left: count_candidates(draft, trial) }
-    })
-
+    outcomes = try_states(draft, found.seen, position, states)
     can_narrow = outcomes.any(outcome => outcome.candidates_left < candidates_now)
-    all.push(Suggestion { character: character.name, outcomes, can_narrow })
+    suggestion = Suggestion { character: draft.characters[position].name, outcomes, can_narrow }
+    prove is_right(draft, found.seen, position, suggestion)
+    all.push(suggestion)
   }
 
   all.sort_by(suggestion => suggestion.worst_and_average())
   all
+}
+
+fn try_states(draft: Draft, seen: Observations, character: Size, states: [Size]) -> List<Outcome> {
+  proved require character < draft.characters.size
+  proved require every state in states { state < draft.characters[character].states.size }
+  claim result.size == states.size and every at, outcome in result {
+    outcome.state == draft.characters[character].states[states[at]]
+      and would_leave(draft, seen, character, states[at], outcome.candidates_left)
+  }
+
+  var trial = copy seen, outcomes = List<Outcome>()
+  for done, state in states {
+    invariant every other: Size { other == character or trial.get(other) == seen.get(other) }
+    invariant outcomes.size == done and every at, outcome in outcomes {
+      outcome.state == draft.characters[character].states[states[at]]
+        and would_leave(draft, seen, character, states[at], outcome.candidates_left)
+    }
+
+    trial[character] = [state]
+    candidates_left = count_candidates(draft, trial)
+    proof one_trial_is_enough(draft, seen, trial, character, state)
+    outcomes.push(Outcome { state: draft.characters[character].states[state], candidates_left })
+  }
+
+  outcomes
+}
+
+proof fn one_trial_is_enough(
+  draft: Draft,
+  seen: Observations,
+  trial: Observations,
+  character: Size,
+  state: Size,
+) {
+  require is_narrowed(trial, seen, character, state)
+  claim would_leave(draft, seen, character, state, candidates.positions(draft, trial).size)
+
+  prove every after: Observations {
+    if is_narrowed(after, seen, character, state) {
+      candidates.positions(draft, after) == candidates.positions(draft, trial)
+    }
+  } by {
+    candidates.same_doubt_same_candidates(draft, after, trial)
+  }
 }
 
 // A state that leaves nothing isn't counted. A specimen that the key covers won't have it, so it
@@ -51,6 +154,8 @@ fn Suggestion.worst_and_average(self) -> (Int, F64) {
 }
 
 fn count_candidates(draft: Draft, seen: Observations) -> Size {
+  claim result == candidates.positions(draft, seen).size
+
   candidates.flags(draft, seen).count(fits => fits)
 }
 
@@ -69,6 +174,12 @@ fn asked_characters(draft: Draft, seen: Observations) -> List<Bool> {
 }
 
 fn possible_states(draft: Draft, seen: Observations, character: Size) -> List<Size> {
+  proved require character < draft.characters.size
+  claim every state: Size {
+    result.has(state)
+      == (state < draft.characters[character].states.size and may_have(seen, character, state))
+  }
+
   all = List.filled_by(draft.characters[character].states.size, state => Size(state))
   observed = seen.get(character) else return all
   all.filter(state => observed.has(state))

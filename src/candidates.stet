@@ -68,6 +68,10 @@ pub proof fn doubt_keeps_candidates(draft: Draft, sharp: Observations, vague: Ob
     if flags(draft, sharp)[taxon] { flags(draft, vague)[taxon] }
   }
 
+  claim every taxon in 0..draft.taxa.size {
+    if is_candidate(draft, sharp, taxon) { is_candidate(draft, vague, taxon) }
+  }
+
   prove every choice: Choice {
     if is_allowed(sharp, choice) { is_allowed(vague, choice) }
   }
@@ -77,6 +81,20 @@ pub proof fn doubt_keeps_candidates(draft: Draft, sharp: Observations, vague: Ob
       if is_route_to(draft, sharp, route, couplet) { is_route_to(draft, vague, route, couplet) }
     }
   }
+}
+
+// The answer only depends on which states are left open, and not on how that was recorded.
+pub proof fn same_doubt_same_candidates(draft: Draft, one: Observations, other: Observations) {
+  require is_no_surer(one, other), is_no_surer(other, one)
+  claim positions(draft, one) == positions(draft, other)
+
+  doubt_keeps_candidates(draft, one, other)
+  doubt_keeps_candidates(draft, other, one)
+  filter_same(
+    range_list(0, draft.taxa.size),
+    taxon => is_candidate(draft, one, taxon),
+    taxon => is_candidate(draft, other, taxon),
+  )
 }
 
 // Whether someone who knew each of a specimen's `actual` states could follow the key by hand from

@@ -2,6 +2,7 @@
 // the calls and says whether the rule held, and it's proved that it always does. They aren't part
 // of the program.
 
+import ./advice
 import ./candidates { is_no_surer, is_truthful, keys_out }
 import ./draft { Draft }
 import ./key { Key }
@@ -75,4 +76,26 @@ pub fn true_taxon_is_listed(
 
   proof candidates.true_taxon_is_kept(key.draft, found.seen, actual, taxon, steps)
   found.candidates().has(key.draft.taxa[taxon])
+}
+
+// Any observation that's suggested can be made, and then leaves as many candidates as was promised.
+pub fn advice_comes_true(start: Specimen, rank: Size, nth_state: Size) -> Bool {
+  claim succeeds and result
+
+  suggestions = advice.suggestions(start)
+  suggestion = suggestions.get(rank) else return true
+  outcome = suggestion.outcomes.get(nth_state) else return true
+  var found = copy start
+  found.observe(suggestion.character, [outcome.state])
+  spec draft = start.key.draft
+  prove every position, declared in draft.characters {
+    every state, name in declared.states {
+      if declared.name == suggestion.character and name == outcome.state {
+        advice.is_narrowed(found.seen, start.seen, position, state)
+      }
+    }
+  }
+
+  prove candidates.positions(draft, found.seen).size == outcome.candidates_left
+  found.candidates().size == outcome.candidates_left
 }
