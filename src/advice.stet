@@ -1,8 +1,8 @@
 // Works out which observation would narrow the candidates most, by trying each one.
 
 import ./candidates
-import ./draft { Draft }
-import ./routes { Observations, may_have }
+import ./draft { Choice, Draft }
+import ./routes { Observations, is_allowed, is_reachable, may_have }
 import ./specimen { Specimen }
 
 // How many candidates would be left, if a character were found to have this state.
@@ -71,6 +71,31 @@ pub spec fn is_right(
     }
 }
 
+pub spec fn asks_about(choice: Choice, character: Int) -> Bool {
+  any condition in choice.conditions { condition.character == character }
+}
+
+pub spec fn may_ask(seen: Observations, choices: [Choice], character: Int) -> Bool {
+  any choice in choices { is_allowed(seen, choice) and asks_about(choice, character) }
+}
+
+// Whether an allowed choice on an open route names the character.
+pub spec fn is_asked(draft: Draft, seen: Observations, character: Int) -> Bool {
+  opaque
+  any at in 0..draft.couplets.size {
+    is_reachable(draft, seen, at) and may_ask(seen, draft.couplets[at].choices, character)
+  }
+}
+
+// Whether two or more of the character's states are still open.
+pub spec fn is_uncertain(draft: Draft, seen: Observations, character: Size) -> Bool {
+  character < draft.characters.size and any one in 0..draft.characters[character].states.size {
+    any other in 0..one {
+      may_have(seen, character, one) and may_have(seen, character, other)
+    }
+  }
+}
+
 // Returns the uncertain characters that the specimen's open routes ask about. No other character
 // can change the answer. The best comes first: it leaves the fewest candidates at worst, and then
 // on average. Ties are in the order that the key declares them.
@@ -83,12 +108,25 @@ pub fn suggestions(found: Specimen) -> List<Suggestion> {
     }
   }
 
+  claim every character, declared in found.key.draft.characters {
+    if is_asked(found.key.draft, found.seen, character)
+        and is_uncertain(found.key.draft, found.seen, character) {
+      any suggestion in result { suggestion.character == declared.name }
+    }
+  }
+
   draft = found.key.draft
   candidates_now = count_candidates(draft, found.seen)
   var all = List<Suggestion>()
-  for position, is_asked in asked_characters(draft, found.seen) {
+  for position, is_open in asked_characters(draft, found.seen) {
+    invariant every done in 0..position {
+      if is_asked(draft, found.seen, done) and is_uncertain(draft, found.seen, done) {
+        any suggestion in all { suggestion.character == draft.characters[done].name }
+      }
+    }
+
     states = possible_states(draft, found.seen, position)
-    if not is_asked or states.size < 2 { continue }
+    if not is_open or states.size < 2 { continue }
 
     outcomes = try_states(draft, found.seen, position, states)
     can_narrow = outcomes.any(outcome => outcome.candidates_left < candidates_now)
@@ -161,16 +199,39 @@ fn count_candidates(draft: Draft, seen: Observations) -> Size {
 
 // Returns a flag for each character, which is set if an allowed choice on an open route names it.
 fn asked_characters(draft: Draft, seen: Observations) -> List<Bool> {
-  var is_asked = List.filled(draft.characters.size, false)
-  for couplet, is_reached in routes.reached(draft, seen) {
-    if not is_reached { continue }
-    for choice in draft.couplets[couplet].choices {
-      if not routes.allows(seen, choice) { continue }
-      for condition in choice.conditions { is_asked[condition.character] = true }
+  claim result.size == draft.characters.size
+  claim every character in 0..result.size { result[character] == is_asked(draft, seen, character) }
+
+  is_reached = routes.reached(draft, seen)
+  var flags = List.filled(draft.characters.size, false)
+  for at, couplet in draft.couplets {
+    invariant every character in 0..flags.size {
+      flags[character] == any done in 0..at {
+        is_reached[done] and may_ask(seen, draft.couplets[done].choices, character)
+      }
+    }
+
+    if not is_reached[at] { continue }
+    spec before = flags
+    for done, choice in couplet.choices {
+      invariant every character in 0..flags.size {
+        flags[character] == (before[character] or may_ask(seen, couplet.choices[..done], character))
+      }
+
+      if routes.allows(seen, choice) { flag_characters(edit flags, choice) }
     }
   }
 
-  is_asked
+  flags
+}
+
+fn flag_characters(edit flags: [Bool], choice: Choice) {
+  proved require every condition in choice.conditions { condition.character < flags.size }
+  claim every character in 0..flags.size {
+    flags[character] == ((old flags)[character] or asks_about(choice, character))
+  }
+
+  for condition in choice.conditions { flags[condition.character] = true }
 }
 
 fn possible_states(draft: Draft, seen: Observations, character: Size) -> List<Size> {
@@ -179,6 +240,8 @@ fn possible_states(draft: Draft, seen: Observations, character: Size) -> List<Si
     result.has(state)
       == (state < draft.characters[character].states.size and may_have(seen, character, state))
   }
+
+  claim if is_uncertain(draft, seen, character) { result.size >= 2 }
 
   all = List.filled_by(draft.characters[character].states.size, state => Size(state))
   observed = seen.get(character) else return all

@@ -90,11 +90,49 @@ pub proof fn same_doubt_same_candidates(draft: Draft, one: Observations, other: 
 
   doubt_keeps_candidates(draft, one, other)
   doubt_keeps_candidates(draft, other, one)
+  same_positions(draft, one, other)
+}
+
+pub proof fn same_positions(draft: Draft, one: Observations, other: Observations) {
+  require every taxon in 0..draft.taxa.size {
+    is_candidate(draft, one, taxon) == is_candidate(draft, other, taxon)
+  }
+
+  claim positions(draft, one) == positions(draft, other)
+
   filter_same(
     range_list(0, draft.taxa.size),
     taxon => is_candidate(draft, one, taxon),
     taxon => is_candidate(draft, other, taxon),
   )
+}
+
+// No candidate is lost while each choice that's allowed on an open route stays allowed.
+pub proof fn open_choices_keep_candidates(draft: Draft, seen: Observations, later: Observations) {
+  require every at, couplet in draft.couplets {
+    every choice in couplet.choices {
+      if is_reachable(draft, seen, at) and is_allowed(seen, choice) { is_allowed(later, choice) }
+    }
+  }
+
+  claim every taxon in 0..draft.taxa.size {
+    if is_candidate(draft, seen, taxon) { is_candidate(draft, later, taxon) }
+  }
+
+  spec in_both = range_list(0, draft.couplets.size)
+    .map(at => is_reachable(draft, seen, at) and is_reachable(draft, later, at))
+  routes.start_is_reachable(draft, seen)
+  routes.start_is_reachable(draft, later)
+  prove every from in 0..in_both.size {
+    every to in 0..in_both.size {
+      if in_both[from] and leads_on(draft, seen, from, to) { in_both[to] }
+    }
+  } by {
+    routes.next_is_reachable(draft, seen, from, to)
+    routes.next_is_reachable(draft, later, from, to)
+  }
+
+  routes.nothing_is_missed(draft, seen, in_both)
 }
 
 // Whether someone who knew each of a specimen's `actual` states could follow the key by hand from

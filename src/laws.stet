@@ -7,6 +7,7 @@ import ./candidates { is_no_surer, is_truthful, keys_out }
 import ./draft { Draft }
 import ./key { Key }
 import ./names { is_among }
+import ./routes
 import ./specimen { Specimen, describes }
 
 // Whatever else was observed, giving more of a character's states keeps every candidate.
@@ -98,4 +99,38 @@ pub fn advice_comes_true(start: Specimen, rank: Size, nth_state: Size) -> Bool {
 
   prove candidates.positions(draft, found.seen).size == outcome.candidates_left
   found.candidates().size == outcome.candidates_left
+}
+
+// Becoming surer of characters that aren't suggested changes nothing, however many of them there
+// are. So if there are no suggestions, no further observation can tell the candidates apart.
+pub fn only_suggested_characters_help(start: Specimen, later: Specimen) -> Bool {
+  proved require identical(start.key, later.key), is_no_surer(start.seen, later.seen)
+  claim result
+
+  draft = start.key.draft
+  suggestions = advice.suggestions(start)
+  for position, declared in draft.characters {
+    invariant every done in 0..position {
+      if advice.is_asked(draft, start.seen, done) and advice.is_uncertain(draft, start.seen, done) {
+        later.seen.get(done) == start.seen.get(done)
+      }
+    }
+
+    is_suggested = suggestions.any(suggestion => suggestion.character == declared.name)
+    if is_suggested and later.seen.get(position) != start.seen.get(position) { return true }
+  }
+
+  prove every position, declared in draft.characters {
+    every state in 0..declared.states.size {
+      if advice.is_asked(draft, start.seen, position)
+          and routes.may_have(start.seen, position, state) {
+        routes.may_have(later.seen, position, state)
+      }
+    }
+  }
+
+  proof candidates.open_choices_keep_candidates(draft, start.seen, later.seen)
+  proof candidates.doubt_keeps_candidates(draft, later.seen, start.seen)
+  proof candidates.same_positions(draft, later.seen, start.seen)
+  later.candidates() == start.candidates()
 }

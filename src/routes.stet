@@ -109,7 +109,7 @@ spec fn are_reachable(draft: Draft, seen: Observations, flags: [Bool]) -> Bool {
 }
 
 // Whether every couplet that one of these choices may lead to is flagged.
-spec fn are_followed(seen: Observations, choices: [Choice], flags: [Bool]) -> Bool {
+pub spec fn are_followed(seen: Observations, choices: [Choice], flags: [Bool]) -> Bool {
   every choice in choices {
     if choice.lead is :couplet(next) and is_allowed(seen, choice) {
       next < flags.size and flags[next]
@@ -135,7 +135,7 @@ pub proof fn next_is_reachable(draft: Draft, seen: Observations, from: Int, to: 
 }
 
 // No route can leave a set of couplets whose choices have all been followed.
-proof fn nothing_is_missed(draft: Draft, seen: Observations, flags: [Bool]) {
+pub proof fn nothing_is_missed(draft: Draft, seen: Observations, flags: [Bool]) {
   require flags.size == draft.couplets.size, flags[0]
   require every couplet in 0..flags.size {
     if flags[couplet] { are_followed(seen, draft.couplets[couplet].choices, flags) }
