@@ -96,6 +96,14 @@ pub spec fn is_uncertain(draft: Draft, seen: Observations, character: Size) -> B
   }
 }
 
+// Whether no state of `one` leaves more candidates than the worst state of `other` does.
+pub spec fn is_no_worse(one: Suggestion, other: Suggestion) -> Bool {
+  every outcome in one.outcomes {
+    outcome.candidates_left == 0
+      or any rival in other.outcomes { outcome.candidates_left <= rival.candidates_left }
+  }
+}
+
 // Returns the uncertain characters that the specimen's open routes ask about. No other character
 // can change the answer. The best comes first: it leaves the fewest candidates at worst, and then
 // on average. Ties are in the order that the key declares them.
@@ -113,6 +121,10 @@ pub fn suggestions(found: Specimen) -> List<Suggestion> {
         and is_uncertain(found.key.draft, found.seen, character) {
       any suggestion in result { suggestion.character == declared.name }
     }
+  }
+
+  claim every later, suggestion in result {
+    every earlier in 0..later { is_no_worse(result[earlier], suggestion) }
   }
 
   draft = found.key.draft
@@ -135,8 +147,19 @@ pub fn suggestions(found: Specimen) -> List<Suggestion> {
     all.push(suggestion)
   }
 
-  all.sort_by(suggestion => suggestion.worst_and_average())
+  rank(edit all)
   all
+}
+
+fn rank(edit all: List<Suggestion>) {
+  claim is_permutation(all, old all)
+  claim every later, suggestion in all {
+    every earlier in 0..later { is_no_worse(all[earlier], suggestion) }
+  }
+
+  // The sorts are stable, so the first one settles the ties of the second.
+  all.sort_by(suggestion => suggestion.average())
+  all.sort_by_int(suggestion => suggestion.worst())
 }
 
 fn try_states(draft: Draft, seen: Observations, character: Size, states: [Size]) -> List<Outcome> {
@@ -183,12 +206,20 @@ proof fn one_trial_is_enough(
   }
 }
 
+fn Suggestion.worst(self) -> Size {
+  claim every outcome in @outcomes { outcome.candidates_left <= result }
+  claim result == 0 or any outcome in @outcomes { outcome.candidates_left == result }
+
+  var worst: Size = 0
+  for outcome in @outcomes { worst = max(worst, outcome.candidates_left) }
+  worst
+}
+
 // A state that leaves nothing isn't counted. A specimen that the key covers won't have it, so it
 // would only flatter a character that can't tell the candidates apart.
-fn Suggestion.worst_and_average(self) -> (Int, F64) {
+fn Suggestion.average(self) -> F64 {
   counts = @outcomes.map(outcome => Int(outcome.candidates_left)).filter(count => count > 0)
-  worst = counts.max() else return (0, 0.0)
-  (worst, F64(counts.sum()) / F64(counts.size))
+  if counts.is_empty() { 0.0 } else { F64(counts.sum()) / F64(counts.size) }
 }
 
 fn count_candidates(draft: Draft, seen: Observations) -> Size {

@@ -81,7 +81,7 @@ fn text_of(key: ModelKey) -> Text {
   text
 }
 
-type Answer { taxa: Set<Text> = Set(), dead_ends: Set<Int> = Set() }
+type Answer { taxa: Set<Text> = Set(), dead_ends: Set<Int> = Set(), asked: Set<Text> = Set() }
 
 // Follows every allowed choice, one path at a time.
 fn follow(key: ModelKey, seen: States, at: Int, edit answer: Answer) {
@@ -91,6 +91,7 @@ fn follow(key: ModelKey, seen: States, at: Int, edit answer: Answer) {
 
   if allowed.is_empty() { _ = answer.dead_ends.add(number_of(at)) }
   for choice in allowed {
+    answer.asked.extend(choice.accepts.keys())
     match choice.lead {
       :couplet(next) => follow(key, seen, next, edit answer)
       :taxon(name) => { _ = answer.taxa.add(name) }
@@ -104,29 +105,55 @@ fn model_answer(key: ModelKey, seen: States) -> Answer {
   answer
 }
 
-// Every character that isn't suggested has to be one that can't narrow the answer.
-fn expect_the_models_advice(found: Specimen, model: ModelKey, seen: States) {
-  suggestions = advice.suggestions(found)
-  count_now = model_answer(model, seen).taxa.size
+// They're in the order that the key's text first names them.
+fn model_candidates(key: ModelKey, seen: States) -> List<Text> {
+  fitting = model_answer(key, seen).taxa
+  var listed = List<Text>()
+  for choices in key {
+    for choice in choices {
+      if choice.lead is :taxon(name) and fitting.has(name) { _ = listed.push_unique(name) }
+    }
+  }
+
+  listed
+}
+
+// They're in the order of the key's text, where the numbers go downward.
+fn model_dead_ends(key: ModelKey, seen: States) -> List<Int> {
+  model_answer(key, seen).dead_ends.keys().sorted().reversed()
+}
+
+// Compares the worst cases, and then the averages as exact fractions.
+fn is_better(one: advice.Suggestion, other: advice.Suggestion) -> Bool {
+  a = one.outcomes.map(outcome => Int(outcome.candidates_left)).filter(count => count > 0)
+  b = other.outcomes.map(outcome => Int(outcome.candidates_left)).filter(count => count > 0)
+  (a.max() else 0, a.sum() * b.size) < (b.max() else 0, b.sum() * a.size)
+}
+
+fn model_advice(key: ModelKey, seen: States) -> List<advice.Suggestion> {
+  now = model_answer(key, seen)
+  var ranked = List<advice.Suggestion>()
   for name in characters {
     possible = states.filter(state => not seen.has(name) or seen[name].has(state))
     outcomes = possible.map(state => {
       var surer = copy seen
       surer[name] = [state]
-      advice.Outcome { state, candidates_left: model_answer(model, surer).taxa.size }
+      advice.Outcome { state, candidates_left: model_answer(key, surer).taxa.size }
     })
 
-    can_narrow = outcomes.any(outcome => outcome.candidates_left < count_now)
-    if suggestions.first_where(suggestion => suggestion.character == name) is some(offered) {
-      expect offered == advice.Suggestion { character: name, outcomes, can_narrow }
-    } else {
+    can_narrow = outcomes.any(outcome => outcome.candidates_left < now.taxa.size)
+    if not now.asked.has(name) or possible.size < 2 {
       expect not can_narrow
+      continue
     }
+
+    // It goes after those that it ties with, which were declared before it.
+    suggestion = advice.Suggestion { character: name, outcomes, can_narrow }
+    place = ranked.find_where(other => is_better(suggestion, other)) else ranked.size
+    ranked.insert(place, suggestion)
   }
 
-  worst_cases =
-    suggestions.map(offered => offered.outcomes.map(one => one.candidates_left).max() else 0)
-  expect worst_cases.is_sorted()
+  ranked
 }
 
 test "candidates, dead ends and advice match the model, as observations come and go" (seed: u64) {
@@ -135,10 +162,9 @@ test "candidates, dead ends and advice match the model, as observations come and
   key = Key.check(key_file.parse(text_of(model)))
   var found = Specimen.new(key), seen = States()
   for _ in 0..8 {
-    expected = model_answer(model, seen)
-    expect found.candidates().sorted() == expected.taxa.keys().sorted()
-    expect found.dead_ends().sorted() == expected.dead_ends.keys().sorted()
-    expect_the_models_advice(found, model, seen)
+    expect found.candidates() == model_candidates(model, seen)
+    expect found.dead_ends() == model_dead_ends(model, seen)
+    expect advice.suggestions(found) == model_advice(model, seen)
 
     name = characters[rng.below(characters.size)]
     if rng.below(4) == 0 {
