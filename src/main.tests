@@ -1,5 +1,7 @@
 // These tests run the real main on a simulated machine.
+import random
 import server/scenarios { CommandResult, run_command, start_command, write_file }
+import ./model { ModelKey, number_of }
 
 const trees: [u8] = embed "../examples/trees.key"
 const flawed: [u8] = embed "../examples/flawed.key"
@@ -36,6 +38,46 @@ test "check shows the stranded couplets and the loop" with scenarios {
       "flawed.key: couplet 4 can't be reached from couplet 1",
       "flawed.key: a path loops: 2 -> 3 -> 2",
     ])
+  })
+}
+
+// A key may have several loops, so this takes any that's real and goes round just once.
+fn expect_a_real_loop(key: ModelKey, shown: Str) {
+  positions = List.filled_by(key.size, at => "{number_of(at)}")
+  stops =
+    shown.split_text(" -> ").map(number => positions.find(number) else panic("no such couplet"))
+  expect stops.size >= 2 and stops.first() == stops.last() and Set.of(stops).size == stops.size - 1
+  for at in 1..stops.size { expect model.leads_to(key, stops[at - 1], stops[at]) }
+}
+
+test "check shows a generated key's flaws, by the numbers in its text" (seed: u64) with scenarios {
+  var rng = random.new(seed)
+  with_tool(() => {
+    for _ in 0..10 {
+      key = model.tangled_key(edit rng)
+      write_file("k", model.text_of(key))
+      checked = run_command("check k")
+
+      var messages = List<Text>()
+      for at in 1..key.size {
+        if model.beyond(key, 0).has(at) { continue }
+        messages.push("k: couplet {number_of(at)} can't be reached from couplet {number_of(0)}")
+      }
+
+      if List.filled_by(key.size, at => model.beyond(key, at).has(at)).has(true) {
+        shown =
+          checked.stderr.trim_end().cut_text("a path loops: ").1 else panic("no loop is shown")
+        expect_a_real_loop(key, shown)
+        messages.push("k: a path loops: {shown}")
+      }
+
+      if messages.is_empty() {
+        expect checked.exit_code == 0 and checked.stdout.ends_with("and no path loops.\n")
+      } else {
+        expect checked == failure(1, messages.map(message => message[..]))
+        expect run_command("identify k") == checked
+      }
+    }
   })
 }
 

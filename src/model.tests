@@ -13,12 +13,12 @@ const states: List<Text> = ["one", "two", "three"]
 const taxa: List<Text> = ["Ash", "Beech", "Elm", "Holly", "Oak"]
 
 // The states that each character may have, or that a choice accepts.
-type States = Map<Text, List<Text>>
-type ModelLead = couplet(Int) | taxon(Text)
-data ModelChoice { accepts: States, lead: ModelLead }
+pub type States = Map<Text, List<Text>>
+pub type ModelLead = couplet(Int) | taxon(Text)
+pub data ModelChoice { accepts: States, lead: ModelLead }
 
 // The choices of each couplet. Couplet 0 is the start.
-type ModelKey = List<List<ModelChoice>>
+pub type ModelKey = List<List<ModelChoice>>
 
 // Picks one item or more, in any order.
 fn some_of(edit rng: random.Rng, items: [Text]) -> List<Text> {
@@ -35,7 +35,7 @@ fn random_states(edit rng: random.Rng) -> States {
 }
 
 // Each couplet leads to the next, so none is stranded, and only leads forward, so none loops.
-fn random_key(edit rng: random.Rng) -> ModelKey {
+pub fn random_key(edit rng: random.Rng) -> ModelKey {
   count = 1 + rng.below(6)
   var key = ModelKey()
   for at in 0..count {
@@ -60,10 +60,44 @@ fn random_key(edit rng: random.Rng) -> ModelKey {
   key
 }
 
-// The couplets are numbered downward, so that a number can't pass for a position.
-fn number_of(couplet: Int) -> Int { 50 - couplet }
+// Redirects some of a sound key's leads, which may strand couplets, make loops, or do neither.
+pub fn tangled_key(edit rng: random.Rng) -> ModelKey {
+  var key = random_key(edit rng)
+  for _ in 0..1 + rng.below(2 * key.size) {
+    at = rng.below(key.size)
+    nth = rng.below(key[at].size)
+    key[at][nth].lead = if rng.below(3) == 0 {
+      :couplet(rng.below(key.size))
+    } else {
+      :taxon("Oak")
+    }
+  }
 
-fn text_of(key: ModelKey) -> Text {
+  key
+}
+
+pub fn leads_to(key: ModelKey, from: Int, to: Int) -> Bool {
+  key[from].any(choice => choice.lead == :couplet(to))
+}
+
+// The couplets that one or more leads get to from this one.
+pub fn beyond(key: ModelKey, from: Int) -> Set<Int> {
+  var found = Set<Int>()
+  for _ in 0..key.size {
+    for via in 0..key.size {
+      for to in 0..key.size {
+        if (via == from or found.has(via)) and leads_to(key, via, to) { _ = found.add(to) }
+      }
+    }
+  }
+
+  found
+}
+
+// The couplets are numbered downward, so that a number can't pass for a position.
+pub fn number_of(couplet: Int) -> Int { 50 - couplet }
+
+pub fn text_of(key: ModelKey) -> Text {
   var text = characters.map(name => "character {name}: {states.join(", ")}\n").join("")
   for at, choices in key {
     text.add("{number_of(at)}. ")
