@@ -1,7 +1,7 @@
 // These tests run the real main on a simulated machine.
 import random
 import server/scenarios { CommandResult, run_command, start_command, write_file }
-import ./model { ModelKey, number_of }
+import ./model { ModelKey, States, number_of }
 
 const trees: [u8] = embed "../examples/trees.key"
 const flawed: [u8] = embed "../examples/flawed.key"
@@ -170,6 +170,63 @@ test "identify says when no one observation would help" with scenarios {
   })
 }
 
+fn model_advice_lines(key: ModelKey, seen: States, limit: Size) -> List<Text> {
+  open = model.model_advice(key, seen)
+  useful = open.filter(suggestion => suggestion.can_narrow).map(suggestion => {
+    counts = suggestion.outcomes.map(outcome => "{outcome.state} ({outcome.candidates_left})")
+    "  {suggestion.character}: {counts.join(", ")}"
+  })
+
+  if limit == 0 { return [] }
+  if not useful.is_empty() { return ["{look_next}"] + useful.first_items(limit) }
+  if model.model_candidates(key, seen).size == 1 { return [] }
+  if open.is_empty() { return ["No further observation can tell these apart."] }
+  ["No one observation would narrow these, but several together may:"]
+    + open.first_items(limit).map(suggestion => "  {suggestion.character}")
+}
+
+fn model_identify(key: ModelKey, seen: States, limit: Size) -> CommandResult {
+  taxa = model.model_candidates(key, seen)
+  dead_ends = model.model_dead_ends(key, seen).map(number => "no choice fits at couplet {number}")
+  if taxa.is_empty() {
+    return failure(3, ["no taxon fits"] + dead_ends.map(line => line[..]))
+  }
+
+  lines = ["Candidates ({taxa.size} of {model.model_candidates(key, States()).size}):"]
+    + taxa.map(taxon => "  {taxon}")
+    + dead_ends.map(line => "Note: {line}.")
+    + model_advice_lines(key, seen, limit)
+  printed(lines.map(line => line[..]))
+}
+
+fn typed_carelessly(edit rng: random.Rng, name: Str) -> Text {
+  if rng.below(2) == 0 { name } else { " {name.upper_ascii().replace(" ", "  ")} " }
+}
+
+test "identify prints just what the model does, for a generated key" (seed: u64) with scenarios {
+  var rng = random.new(seed)
+  with_tool(() => {
+    for _ in 0..10 {
+      key = model.random_key(edit rng)
+      write_file("k", model.text_of(key))
+      limit = rng.below(4)
+      var command = "identify k --suggest {limit}", seen = States()
+      for character in model.some_of(edit rng, model.characters) {
+        var states: List<Text> = ["?"]
+        if rng.below(4) > 0 {
+          states = model.some_of(edit rng, model.states)
+          seen[character] = states
+        }
+
+        list = states.map(state => typed_carelessly(edit rng, state)).join(",")
+        command.add(" '{typed_carelessly(edit rng, character)}={list}'")
+      }
+
+      expect run_command(command) == model_identify(key, seen, limit)
+    }
+  })
+}
+
 test "identify won't use a flawed key, even if the specimen would miss the flaws" with scenarios {
   with_tool(() => {
     expect run_command("identify flawed.key legs=eight") == run_command("check flawed.key")
@@ -196,6 +253,18 @@ test "a key can't send escapes to the terminal" with scenarios {
   with_tool(() => {
     write_file("k", "character a: x, y\n1. a = x -> \u{1b}[2J\na = y -> Jay")
     expect run_command("identify k a=x").stdout == "Candidates (1 of 2):\n  \u{fffd}[2J\n"
+
+    // Nor can it by a suggestion, or by a message about an observation or about the key.
+    write_file(
+      "k",
+      "character a\u{1b}: x\u{1b}, y\n1. a\u{1b} = x\u{1b} -> Tit\na\u{1b} = y -> Jay",
+    )
+    expect run_command("identify k").stdout.ends_with("  a\u{fffd}: x\u{fffd} (1), y (1)\n")
+    write_file("k", "character a: x\u{1b}, y\n1. a = y -> Tit\na = y -> Jay")
+    expect run_command("identify k a=z")
+      == failure(2, ["'z' isn't a state of 'a', which may be x\\x1b, y"])
+    write_file("k", "character a: x\u{1b}, x\u{1b}")
+    expect run_command("check k") == failure(1, ["k: line 1: the state 'x\\x1b' is declared twice"])
   })
 }
 

@@ -8,8 +8,8 @@ import ./key_file
 import ./specimen { Specimen }
 
 // With so few of each, routes often meet, and ask about a character again.
-const characters: List<Text> = ["color", "leaf shape", "size"]
-const states: List<Text> = ["one", "two", "three"]
+pub const characters: List<Text> = ["color", "leaf shape", "size"]
+pub const states: List<Text> = ["one", "two", "three"]
 const taxa: List<Text> = ["Ash", "Beech", "Elm", "Holly", "Oak"]
 
 // The states that each character may have, or that a choice accepts.
@@ -21,7 +21,7 @@ pub data ModelChoice { accepts: States, lead: ModelLead }
 pub type ModelKey = List<List<ModelChoice>>
 
 // Picks one item or more, in any order.
-fn some_of(edit rng: random.Rng, items: [Text]) -> List<Text> {
+pub fn some_of(edit rng: random.Rng, items: [Text]) -> List<Text> {
   var picked = copy items
   rng.shuffle(edit picked)
   picked.truncate(1 + rng.below(picked.size))
@@ -140,7 +140,7 @@ fn model_answer(key: ModelKey, seen: States) -> Answer {
 }
 
 // They're in the order that the key's text first names them.
-fn model_candidates(key: ModelKey, seen: States) -> List<Text> {
+pub fn model_candidates(key: ModelKey, seen: States) -> List<Text> {
   fitting = model_answer(key, seen).taxa
   var listed = List<Text>()
   for choices in key {
@@ -153,7 +153,7 @@ fn model_candidates(key: ModelKey, seen: States) -> List<Text> {
 }
 
 // They're in the order of the key's text, where the numbers go downward.
-fn model_dead_ends(key: ModelKey, seen: States) -> List<Int> {
+pub fn model_dead_ends(key: ModelKey, seen: States) -> List<Int> {
   model_answer(key, seen).dead_ends.keys().sorted().reversed()
 }
 
@@ -164,7 +164,7 @@ fn is_better(one: advice.Suggestion, other: advice.Suggestion) -> Bool {
   (a.max() else 0, a.sum() * b.size) < (b.max() else 0, b.sum() * a.size)
 }
 
-fn model_advice(key: ModelKey, seen: States) -> List<advice.Suggestion> {
+pub fn model_advice(key: ModelKey, seen: States) -> List<advice.Suggestion> {
   now = model_answer(key, seen)
   var ranked = List<advice.Suggestion>()
   for name in characters {
