@@ -86,3 +86,11 @@ test "a name can have a period or quotes in it" {
     """)
   expect draft.couplets.size == 1 and draft.taxa == [`"Small" or "Large"`, "Araneus sp."]
 }
+
+// Otherwise a faulty declaration would be blamed on the choices above it that use it.
+test "a line that can't be read is reported before an earlier choice that names something missing" {
+  expect error_in("1. a = x -> Jay\na = y -> Tit\ncharacter a x, y")
+    == "line 3: expected 'character NAME: STATE, STATE'"
+  expect error_in("{declarations}1. color = tan -> Jay\ncolor = red -> 9")
+    == "line 3: 'tan' isn't a state of 'color'"
+}
