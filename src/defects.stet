@@ -70,6 +70,12 @@ pub fn find_defect(draft: Draft) -> Defect? {
   claim (result is none) == is_well_formed(draft)
   claim if result is some(defect) { has_defect(draft, defect) }
 
+  find_ambiguity(draft) else find_faulty_couplet(draft)
+}
+
+fn find_ambiguity(draft: Draft) -> Defect? {
+  claim if result is some(defect) { has_defect(draft, defect) } else { is_unambiguous(draft) }
+
   if find_repeat(draft.characters.map(character => names.identity(character.name))) is some(at) {
     return :repeated_character(at)
   }
@@ -83,17 +89,31 @@ pub fn find_defect(draft: Draft) -> Defect? {
     return :repeated_number(at)
   }
 
+  none
+}
+
+fn find_faulty_couplet(draft: Draft) -> Defect? {
+  claim if result is some(defect) {
+    has_defect(draft, defect)
+  } else {
+    every couplet in draft.couplets { offers_choices(couplet) }
+  }
+
   for at, couplet in draft.couplets {
     if couplet.choices.size < 2 { return :too_few_choices(at) }
     for nth, choice in couplet.choices {
       if choice.conditions.is_empty() { return :no_conditions(at, nth) }
-      if find_repeat(choice.conditions.map(condition => condition.character)) is not none {
-        return :asks_twice(at, nth)
-      }
+      if asks_twice(choice) { return :asks_twice(at, nth) }
     }
   }
 
   none
+}
+
+fn asks_twice(choice: Choice) -> Bool {
+  claim result == not asks_each_once(choice)
+
+  find_repeat(choice.conditions.map(condition => condition.character)) is not none
 }
 
 fn find_repeated_name(list: [Text]) -> Size? {
