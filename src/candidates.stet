@@ -128,10 +128,12 @@ pub proof fn open_choices_keep_candidates(draft: Draft, seen: Observations, late
       if in_both[from] and leads_on(draft, seen, from, to) { in_both[to] }
     }
   } by {
+    // The choice is allowed both before and after, so it extends a route in each.
     routes.next_is_reachable(draft, seen, from, to)
     routes.next_is_reachable(draft, later, from, to)
   }
 
+  // So no route that was open leaves the couplets that are still open.
   routes.nothing_is_missed(draft, seen, in_both)
 }
 
