@@ -1,11 +1,8 @@
 // Compares the library with a model that's written from the spec, and calls none of its code. Keys
 // are generated as plain values, and reach the library as text, so the parser and the lookup of
-// names are covered too.
+// names are covered too. It's imported by name, so these tests only see what its users can.
+import keynav { Key, Outcome, Specimen, Suggestion }
 import random
-import ./advice
-import ./key { Key }
-import ./key_file
-import ./specimen { Specimen }
 
 // With so few of each, routes often meet, and ask about a character again.
 pub const characters: List<Text> = ["color", "leaf shape", "size"]
@@ -158,21 +155,21 @@ pub fn model_dead_ends(key: ModelKey, seen: States) -> List<Int> {
 }
 
 // Compares the worst cases, and then the averages as exact fractions.
-fn is_better(one: advice.Suggestion, other: advice.Suggestion) -> Bool {
+fn is_better(one: Suggestion, other: Suggestion) -> Bool {
   a = one.outcomes.map(outcome => Int(outcome.candidates_left)).filter(count => count > 0)
   b = other.outcomes.map(outcome => Int(outcome.candidates_left)).filter(count => count > 0)
   (a.max() else 0, a.sum() * b.size) < (b.max() else 0, b.sum() * a.size)
 }
 
-pub fn model_advice(key: ModelKey, seen: States) -> List<advice.Suggestion> {
+pub fn model_advice(key: ModelKey, seen: States) -> List<Suggestion> {
   now = model_answer(key, seen)
-  var ranked = List<advice.Suggestion>()
+  var ranked = List<Suggestion>()
   for name in characters {
     possible = states.filter(state => not seen.has(name) or seen[name].has(state))
     outcomes = possible.map(state => {
       var surer = copy seen
       surer[name] = [state]
-      advice.Outcome { state, candidates_left: model_answer(key, surer).taxa.size }
+      Outcome { state, candidates_left: model_answer(key, surer).taxa.size }
     })
 
     can_narrow = outcomes.any(outcome => outcome.candidates_left < now.taxa.size)
@@ -182,7 +179,7 @@ pub fn model_advice(key: ModelKey, seen: States) -> List<advice.Suggestion> {
     }
 
     // It goes after those that it ties with, which were declared before it.
-    suggestion = advice.Suggestion { character: name, outcomes, can_narrow }
+    suggestion = Suggestion { character: name, outcomes, can_narrow }
     place = ranked.find_where(other => is_better(suggestion, other)) else ranked.size
     ranked.insert(place, suggestion)
   }
@@ -193,12 +190,12 @@ pub fn model_advice(key: ModelKey, seen: States) -> List<advice.Suggestion> {
 test "candidates, dead ends and advice match the model, as observations come and go" (seed: u64) {
   var rng = random.new(seed)
   model = random_key(edit rng)
-  key = Key.check(key_file.parse(text_of(model)))
+  key = Key.check(keynav.parse(text_of(model)))
   var found = Specimen.new(key), seen = States()
   for _ in 0..8 {
     expect found.candidates() == model_candidates(model, seen)
     expect found.dead_ends() == model_dead_ends(model, seen)
-    expect advice.suggestions(found) == model_advice(model, seen)
+    expect keynav.suggestions(found) == model_advice(model, seen)
 
     name = characters[rng.below(characters.size)]
     if rng.below(4) == 0 {
