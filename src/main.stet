@@ -1,13 +1,10 @@
 // The keynav command. It reads the files and prints, and leaves the rest to the library.
 import cli
 import io
+import keynav { Key, Specimen }
 import printf
 import system
-import ./advice
-import ./key { Key }
-import ./key_file
 import ./names
-import ./specimen { Specimen }
 
 // Checks identification keys, and identifies specimens with them.
 type Command =
@@ -42,7 +39,7 @@ fn bad_request(take message: Text) -> Failure {
 fn load(file: cli.File) -> Key {
   bytes = io.read(file.path()) catch e { fail bad_request(e.unquoted()) }
   text = bytes.utf8() else fail refusal(file, ["the key isn't UTF-8 text"])
-  draft = key_file.parse(text) catch e { fail refusal(file, ["{e}"]) }
+  draft = keynav.parse(text) catch e { fail refusal(file, ["{e}"]) }
   Key.check(draft) catch flaws { fail refusal(file, flaws.describe(draft)) }
 }
 
@@ -79,7 +76,7 @@ fn observe_all(edit found: Specimen, observations: [Text]) {
 }
 
 fn print_advice(found: Specimen, candidate_count: Size, limit: Size) {
-  open = advice.suggestions(found)
+  open = keynav.suggestions(found)
   useful = open.filter(suggestion => suggestion.can_narrow)
   if not useful.is_empty() {
     print("Look next at (with the candidates that each state would leave):")

@@ -1,0 +1,40 @@
+// Runs specimen identification keys on uncertain observations. This is all that another project
+// can use, along with these types' methods. README.md has an example.
+
+pub module
+
+import ./src/advice
+import ./src/defects
+import ./src/draft
+import ./src/key
+import ./src/key_file
+import ./src/specimen
+
+// A key that hasn't been checked. Parse one, or build it from these parts.
+pub type Draft = draft.Draft
+pub type Character = draft.Character
+pub type Couplet = draft.Couplet
+pub type Choice = draft.Choice
+pub type Condition = draft.Condition
+pub type Lead = draft.Lead
+
+pub type ParseError = key_file.ParseError
+
+// Reads a key's text, in the format that README.md describes.
+pub fn parse(text: Str) -> Draft fails ParseError { key_file.parse(text) }
+
+// Key.check makes a Key from a draft, or fails with its Flaws.
+pub type Key = key.Key
+pub type Flaws = key.Flaws
+pub type Defect = defects.Defect
+
+// A Specimen takes observations, and gives the taxa that fit them.
+pub type Specimen = specimen.Specimen
+pub type BadObservation = specimen.BadObservation
+
+pub type Suggestion = advice.Suggestion
+pub type Outcome = advice.Outcome
+
+// Returns the uncertain characters that the specimen's open routes ask about, with the best to look
+// at first. This runs the key once for each of their possible states.
+pub fn suggestions(found: Specimen) -> List<Suggestion> { advice.suggestions(found) }
