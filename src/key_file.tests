@@ -94,3 +94,9 @@ test "a line that can't be read is reported before an earlier choice that names 
   expect error_in("{declarations}1. color = tan -> Jay\ncolor = red -> 9")
     == "line 3: 'tan' isn't a state of 'color'"
 }
+
+// Many editors show the Wren on a line of its own.
+test "a comment can't hide a choice behind a lone carriage return" {
+  expect error_in("character a: x, y\n1. a = x -> Jay\na = y -> Tit\n# Rare.\ra = x -> Wren\n")
+    == "line 4: there's a line break here that isn't LF or CR LF"
+}
