@@ -1,5 +1,6 @@
 // Gives the parser generated keys that have been spoiled.
 import random
+import unicode
 import ./defects
 import ./draft { Draft }
 import ./key_file
@@ -68,9 +69,30 @@ test "a couplet anywhere in a key needs two choices" (seed: u64) {
   }
 }
 
+// What Unicode counts as the end of a line, apart from LF and CR LF.
+const odd_breaks: List<Text> = ["\r", "\u{b}", "\u{c}", "\u{85}", "\u{2028}", "\u{2029}"]
+
+test "however one of its lines ends, a key is read the same or is refused at that line" (
+  seed: u64,
+) {
+  var rng = random.new(seed)
+  lines = key_lines(edit rng)
+  intended = key_file.parse(lines.join("\n"))
+  for at in 1..lines.size {
+    ending = odd_breaks[rng.below(odd_breaks.size)]
+    draft = key_file.parse(lines[..at].join("\n") + ending + lines[at..].join("\n")) catch e {
+      expect e.line == at
+      continue
+    }
+
+    expect draft == intended
+  }
+}
+
 // What the format gives a meaning to, and text that's easy to take for it.
 const scraps: List<Text> = ["->", "-", ">", "=", ";", ",", ":", ".", "#", "?", "\"", " ", "\t"]
-  + ["\n", "\r", "\r\n", "\u{0}", "\u{a0}", "\u{feff}", "\u{301}", "\u{df}"]
+  + ["\n", "\r\n", "\u{0}", "\u{a0}", "\u{feff}", "\u{301}", "\u{df}"]
+  + odd_breaks
   + ["0", "49", "50. ", "\n7. ", "99999999999999999999"]
   + ["character ", "\ncharacter ", "size", "ONE", ", One", "; size = one", "oak"]
 
@@ -114,10 +136,14 @@ fn written(draft: Draft) -> Text {
   text
 }
 
+fn is_blank_or_comment(line: Str) -> Bool {
+  line.is_empty() or (line.starts_with("#") and not odd_breaks.any(odd => line.contains(odd)))
+}
+
 fn expect_it_is_refused_or_read_in_full(text: Str) {
   unmarked = text.trim_prefix("\u{feff}").trim_prefix("\u{feff}")
   lines = unmarked.split('\n').map(line => names.tidy(line))
-  meaningful = lines.map(line => not line.is_empty() and not line.starts_with("#"))
+  meaningful = unmarked.split('\n').map(line => not is_blank_or_comment(unicode.trim(line)))
   draft = key_file.parse(text) catch e {
     if e.line is some(line) {
       expect meaningful.get(line - 1) == true
