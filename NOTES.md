@@ -17,6 +17,7 @@
 - Candidates are listed in the order that the key first names them, and spelled as they are there. For a draft that's built by hand, that's its list of taxa.
 - Only the first mistake that's found in a key's text is reported. Declarations, couplets' numbers and missing arrows are checked through the whole text, before the rest of any choice. Once it can be read, every stranded couplet is shown, along with one loop, which may be among the stranded couplets.
 - `identify` refuses a flawed key, even if this specimen wouldn't meet the flaw.
+- A line with a lone CR, a U+2028 or another of Unicode's line breaks in the middle is refused, even if it's a comment.
 - A lead to a couplet that doesn't exist is refused, and so is a choice that names one character twice. Couplet numbers needn't be in order. A character or a state needn't be used.
 - A draft that's built by hand is refused if two characters, two states of one character or two taxa have the same name, two couplets have the same number, a couplet has fewer than two choices, or a choice asks about no character or about one twice. One such defect is shown, along with any stranded couplets and loop.
 - In a key's text, no name can contain `->`. A character's name can't contain `:`, `=` or `;`, or begin like a comment or a couplet. A state can't contain `,` or `;`, or be `?`.

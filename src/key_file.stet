@@ -7,6 +7,7 @@
 //        leaves = broad -> 2
 //     2. margin = lobed -> Oak
 //        margin = toothed, smooth -> Beech
+import unicode
 import ./draft { Character, Choice, Condition, Couplet, Draft, Lead }
 import ./names
 
@@ -37,6 +38,10 @@ type Reader {
 pub fn parse(text: Str) -> Draft fails ParseError {
   var reader = Reader {}
   for index, line in text.trim_prefix("\u{feff}").lines() {
+    if has_inner_break(line) {
+      fail error_at(index + 1, "there's a line break here that isn't LF or CR LF")
+    }
+
     reader.read_line(index + 1, names.tidy(line))
   }
 
@@ -51,6 +56,12 @@ pub fn parse(text: Str) -> Draft fails ParseError {
 }
 
 fn error_at(line: Int, take message: Text) -> ParseError { ParseError { line, message } }
+
+// Editors disagree on whether these characters end a line. In a comment, one could hide a choice.
+fn has_inner_break(line: Str) -> Bool {
+  if line.bytes.all(byte => byte is ' '..='~') { return false }  // This is much quicker.
+  unicode.trim(line).chars.any(char => char is '\n'..='\r' | '\u{85}' | '\u{2028}' | '\u{2029}')
+}
 
 fn is_number(text: Str) -> Bool {
   not text.is_empty() and text.bytes.all(byte => byte.is_digit())
