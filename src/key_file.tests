@@ -100,3 +100,15 @@ test "a comment can't hide a choice behind a lone carriage return" {
   expect error_in("character a: x, y\n1. a = x -> Jay\na = y -> Tit\n# Rare.\ra = x -> Wren\n")
     == "line 4: there's a line break here that isn't LF or CR LF"
 }
+
+test "a lead written as #2 isn't taken for a taxon" {
+  expect error_in("""
+    character a: x, y
+    character b: p, q
+    1. a = x -> 2
+       a = y -> #2
+    2. b = p -> Oak
+       b = q -> Elm
+    """)
+    == "line 4: '#2' isn't a couplet number; if it's a taxon, put it in double quotes"
+}
