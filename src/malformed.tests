@@ -69,6 +69,44 @@ test "a couplet anywhere in a key needs two choices" (seed: u64) {
   }
 }
 
+// Writes a number in the digits of the script that has this zero.
+fn in_script(digits: Str, zero: Char) -> Text {
+  digits.char_list()
+    .map(digit => {
+      char = Char.of(u32(Int(zero) + Int(digit) - Int('0'))) else panic("a script has ten digits")
+      "{char}"
+    })
+    .join("")
+}
+
+// Any ASCII punctuation, and what a word processor or a web page may leave beside a number.
+fn stray_marks(edit rng: random.Rng) -> Text {
+  marks = `!#$%&'()*+,-./:;<=>?@[\]^_{|}~ `.char_list()
+    + "\u{2192}\u{2026}\u{2116}\u{201c}\u{200b}\u{feff}".char_list()
+  List.filled_by(rng.below(3), _ => "{marks[rng.below(marks.size)]}").join("")
+}
+
+test "however a lead's number is mistyped, it still leads there or is refused" (seed: u64) {
+  var rng = random.new(seed)
+  lines = key_lines(edit rng)
+  intended = key_file.parse(lines.join("\n"))
+  for at, line in lines {
+    (conditions, some(lead)) = line.cut_text(" -> ") else continue
+    if lead.to_int() is none { continue }
+
+    zeros: List<Char> = ['0', '0', '\u{ff10}', '\u{660}']
+    number = in_script(lead, zeros[rng.below(zeros.size)])
+    var spoiled = copy lines
+    spoiled[at] = "{conditions} -> {stray_marks(edit rng)}{number}{stray_marks(edit rng)}"
+    draft = key_file.parse(spoiled.join("\n")) catch e {
+      expect e.line == at + 1
+      continue
+    }
+
+    expect draft == intended
+  }
+}
+
 // What Unicode counts as the end of a line, apart from LF and CR LF.
 const odd_breaks: List<Text> = ["\r", "\u{b}", "\u{c}", "\u{85}", "\u{2028}", "\u{2029}"]
 
