@@ -179,8 +179,8 @@ fn Reader.read_lead(edit self, line: Int, text: Str) -> Lead {
     return :couplet(next)
   }
 
-  // Otherwise a mistyped number, such as "2a", would become a taxon and cut its routes short.
-  if text.get(0) is some(first) and first.is_digit() {
+  // Otherwise a mistyped number, such as "2a" or "#2", would become a taxon and cut routes short.
+  if unquoted(text) is none and resembles_number(text) {
     fail error_at(line, "'{text}' isn't a couplet number; if it's a taxon, put it in double quotes")
   }
 
@@ -192,6 +192,12 @@ fn Reader.read_lead(edit self, line: Int, text: Str) -> Lead {
   taxon = @taxon_positions.get_or_insert(names.identity(name), @taxa.size)
   if taxon == @taxa.size { @taxa.push(name) }
   :taxon(taxon)
+}
+
+// Whether the text begins with a digit of any script, or has one and no letter.
+fn resembles_number(text: Str) -> Bool {
+  (text.chars.first() is some(first) and unicode.is_digit(first))
+    or (not text.chars.any(unicode.is_letter) and text.chars.any(unicode.is_digit))
 }
 
 fn unquoted(text: Str) -> Str? {

@@ -112,3 +112,14 @@ test "a lead written as #2 isn't taken for a taxon" {
     """)
     == "line 4: '#2' isn't a couplet number; if it's a taxon, put it in double quotes"
 }
+
+test "a taxon can have a number after a word, or be one in quotes" {
+  draft = parse("""
+    character a: x, y
+    1. a = x -> Carex sp. #2
+       a = x -> \u{7a2e}2
+       a = y -> "#2"
+       a = y -> "2"
+    """)
+  expect draft.taxa == ["Carex sp. #2", "\u{7a2e}2", "#2", "2"]
+}
