@@ -170,6 +170,25 @@ test "identify says when no one observation would help" with scenarios {
   })
 }
 
+test "identify doesn't suggest a last open character that can't help" with scenarios {
+  with_tool(() => {
+    write_file(
+      "k",
+      """
+        character sex: male, female
+        1. sex = male, female -> Marsh tit
+           sex = male, female -> Willow tit
+        """,
+    )
+    expect run_command("identify k") == printed([
+      "Candidates (2 of 2):",
+      "  Marsh tit",
+      "  Willow tit",
+      "No further observation can tell these apart.",
+    ])
+  })
+}
+
 fn model_advice_lines(key: ModelKey, seen: States, limit: Size) -> List<Text> {
   open = model.model_advice(key, seen)
   useful = open.filter(suggestion => suggestion.can_narrow).map(suggestion => {
