@@ -222,6 +222,23 @@ fn typed_carelessly(edit rng: random.Rng, name: Str) -> Text {
   if rng.below(2) == 0 { name } else { " {name.upper_ascii().replace(" ", "  ")} " }
 }
 
+// Returns some observations as arguments, each after a space, and the states that they leave open.
+fn random_observations(edit rng: random.Rng) -> (Text, States) {
+  var arguments = "", seen = States()
+  for character in model.some_of(edit rng, model.characters) {
+    var states: List<Text> = ["?"]
+    if rng.below(4) > 0 {
+      states = model.some_of(edit rng, model.states)
+      seen[character] = states
+    }
+
+    list = states.map(state => typed_carelessly(edit rng, state)).join(",")
+    arguments.add(" '{typed_carelessly(edit rng, character)}={list}'")
+  }
+
+  (arguments, seen)
+}
+
 test "identify prints just what the model does, for a generated key" (seed: u64) with scenarios {
   var rng = random.new(seed)
   with_tool(() => {
@@ -229,19 +246,42 @@ test "identify prints just what the model does, for a generated key" (seed: u64)
       key = model.random_key(edit rng)
       write_file("k", model.text_of(key))
       limit = rng.below(4)
-      var command = "identify k --suggest {limit}", seen = States()
-      for character in model.some_of(edit rng, model.characters) {
-        var states: List<Text> = ["?"]
-        if rng.below(4) > 0 {
-          states = model.some_of(edit rng, model.states)
-          seen[character] = states
-        }
+      (arguments, seen) = random_observations(edit rng)
+      expect run_command("identify k --suggest {limit}{arguments}")
+        == model_identify(key, seen, limit)
+    }
+  })
+}
 
-        list = states.map(state => typed_carelessly(edit rng, state)).join(",")
-        command.add(" '{typed_carelessly(edit rng, character)}={list}'")
+// Whether knowing everything about the specimen could leave other candidates than there are now.
+fn can_be_narrowed(key: ModelKey, seen: States) -> Bool {
+  var specimens: List<States> = [States()]
+  for character in model.characters {
+    possible = model.states.filter(state => not seen.has(character) or seen[character].has(state))
+    specimens = specimens.flat_map(partial => possible.map(state => {
+      var fuller = copy partial
+      fuller[character] = [state]
+      fuller
+    }))
+  }
+
+  now = model.model_candidates(key, seen)
+  specimens.any(specimen => model.model_candidates(key, specimen) != now)
+}
+
+test "what identify says of looking further is true" (seed: u64) with scenarios {
+  var rng = random.new(seed)
+  with_tool(() => {
+    for _ in 0..20 {
+      key = model.random_key(edit rng)
+      write_file("k", model.text_of(key))
+      (arguments, seen) = random_observations(edit rng)
+      said = run_command("identify k{arguments}").stdout
+      if said.contains("No further observation") { expect not can_be_narrowed(key, seen) }
+      if said.contains(look_next) { expect can_be_narrowed(key, seen) }
+      if said.cut_text("several together may:\n").1 is some(several) {
+        expect several.lines().size >= 2
       }
-
-      expect run_command(command) == model_identify(key, seen, limit)
     }
   })
 }
