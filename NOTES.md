@@ -23,6 +23,6 @@
 - In a key's text, no name can contain `->`. A character's name can't contain `:`, `=` or `;`, or begin like a comment or a couplet. A state can't contain `,` or `;`, or be `?`.
 - The command refuses two observations of one character. In the library, the later one replaces the earlier.
 - Suggestions that tie at worst are ranked by their average, over the states that leave any candidate, and then by the order of their declarations.
-- The command suggests only characters that can rule out a candidate by themselves, even if there's just one left to confirm. If there are none and several candidates remain, it lists the characters that are still open, or says that nothing can tell the candidates apart.
+- The command suggests only characters that can rule out a candidate by themselves, even if there's just one left to confirm. If there are none and several candidates remain, it lists the characters that are still open if there are two or more, though they may not help either. Otherwise it says that nothing can tell the candidates apart.
 - When no taxon fits, nothing goes to standard output.
 - Control characters in a name are replaced when it's printed, and are written as escapes on standard error.

@@ -84,7 +84,8 @@ fn print_advice(found: Specimen, candidate_count: Size, limit: Size) {
       outcomes = suggestion.outcomes.map(outcome => "{outcome.state} ({outcome.candidates_left})")
       print("  {suggestion.character}: {outcomes.join(", ")}")
     }
-  } else if candidate_count > 1 and open.is_empty() {
+  } else if candidate_count > 1 and open.size < 2 {
+    // A character that can't narrow them by itself needs another to work with.
     print("No further observation can tell these apart.")
   } else if candidate_count > 1 {
     print("No one observation would narrow these, but several together may:")

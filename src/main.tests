@@ -199,7 +199,7 @@ fn model_advice_lines(key: ModelKey, seen: States, limit: Size) -> List<Text> {
   if limit == 0 { return [] }
   if not useful.is_empty() { return ["{look_next}"] + useful.first_items(limit) }
   if model.model_candidates(key, seen).size == 1 { return [] }
-  if open.is_empty() { return ["No further observation can tell these apart."] }
+  if open.size < 2 { return ["No further observation can tell these apart."] }
   ["No one observation would narrow these, but several together may:"]
     + open.first_items(limit).map(suggestion => "  {suggestion.character}")
 }
