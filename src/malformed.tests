@@ -86,25 +86,77 @@ fn stray_marks(edit rng: random.Rng) -> Text {
   List.filled_by(rng.below(3), _ => "{marks[rng.below(marks.size)]}").join("")
 }
 
-test "however a lead's number is mistyped, it still leads there or is refused" (seed: u64) {
+// The zero of each script that has its own digits.
+fn every_zero() -> List<Char> {
+  List
+    .filled_by(0x20000, code => Char.of(u32(code)))
+    .filter_map(char => char)
+    .filter(char => unicode.digit_value(char) == 0)
+}
+
+const zeros: List<Char> = every_zero()
+
+// Up to two words, such as a key's author may write beside a lead, with or without a space.
+fn stray_words(edit rng: random.Rng) -> Text {
+  words: List<Text> = ["go to", "see", "couplet", "above", "rare", "b", "Oak", `"Oak"`]
+    + ["v\u{e9}ase", "\u{441}\u{43c}.", "\u{3078}"]
+  List
+    .filled_by(rng.below(3), _ => words[rng.below(words.size)] + " ".repeat(rng.below(2)))
+    .join("")
+}
+
+fn expect_the_same_key_or_a_refusal(lines: [Text], at: Size, take slip: Text) {
+  var spoiled = copy lines
+  spoiled[at] = slip
+  draft = key_file.parse(spoiled.join("\n")) catch e {
+    expect e.line == at + 1
+    return
+  }
+
+  expect draft == key_file.parse(lines.join("\n"))
+}
+
+test "however a lead's number is mistyped or worded, it still leads there or is refused" (
+  seed: u64,
+) {
   var rng = random.new(seed)
   lines = key_lines(edit rng)
-  intended = key_file.parse(lines.join("\n"))
   for at, line in lines {
     (conditions, some(lead)) = line.cut_text(" -> ") else continue
     if lead.to_int() is none { continue }
 
-    zeros: List<Char> = ['0', '0', '\u{ff10}', '\u{660}']
-    number = in_script(lead, zeros[rng.below(zeros.size)])
-    var spoiled = copy lines
-    spoiled[at] = "{conditions} -> {stray_marks(edit rng)}{number}{stray_marks(edit rng)}"
-    draft = key_file.parse(spoiled.join("\n")) catch e {
-      expect e.line == at + 1
-      continue
-    }
-
-    expect draft == intended
+    number = in_script(lead, if rng.below(2) == 0 { '0' } else { zeros[rng.below(zeros.size)] })
+    marked = "{stray_marks(edit rng)}{number}{stray_marks(edit rng)}"
+    worded = "{stray_words(edit rng)}{marked}{stray_words(edit rng)}"
+    expect_the_same_key_or_a_refusal(lines, at, "{conditions} -> {marked}")
+    expect_the_same_key_or_a_refusal(lines, at, "{conditions} -> {worded}")
   }
+}
+
+test "a remark after any lead changes nothing, or is refused" (seed: u64) {
+  var rng = random.new(seed)
+  lines = key_lines(edit rng)
+  for at, line in lines {
+    (conditions, some(lead)) = line.cut_text(" -> ") else continue
+    quote = if lead.to_int() is none and rng.below(2) == 0 { "\"" } else { "" }
+    remark = "{" ".repeat(rng.below(2))}#{stray_marks(edit rng)}{stray_words(edit rng)}"
+    expect_the_same_key_or_a_refusal(lines, at, "{conditions} -> {quote}{lead}{quote}{remark}")
+  }
+}
+
+fn taxa_with_lead(lead: Str) -> List<Text> {
+  key_file.parse("character a: x, y\n1. a = x -> {lead}\na = y -> {lead}").taxa
+}
+
+// Otherwise refusing every lead would pass the two tests above.
+test "a taxon with no digit or # needs no quotes, and one in quotes can have either" (seed: u64) {
+  var rng = random.new(seed)
+  name = "Elm{stray_marks(edit rng)}{stray_words(edit rng)}".replace("\"", "").replace("->", "")
+  plain = name.replace("#", "x")
+  expect taxa_with_lead(plain) == [names.tidy(plain)]
+
+  numbered = "{name} #{in_script("12", zeros[rng.below(zeros.size)])}"
+  expect taxa_with_lead("\"{numbered}\"") == [names.tidy(numbered)]
 }
 
 // What Unicode counts as the end of a line, apart from LF and CR LF.
