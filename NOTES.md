@@ -2,7 +2,6 @@
 
 ## Open questions
 - **A key may ask about one character twice on a path. Should the two answers have to agree?** The spec says that an uncertain character means following all the choices it allows, so each choice is judged by itself. If color is unknown, a path that takes "red" and later "blue" is followed, though no one specimen could take it. That can keep a taxon too many, but never drops one. In the same way, a couplet counts as reachable if a chain of leads gets there, whatever the choices on the way ask for. So `check` passes a couplet that no one specimen can get to.
-- **Should a taxon that may be a slip need quotes?** `-> go to 2` and `-> Oak # rare` are read as taxa with those names, since `Species 2` and `Carex sp. #2` are real ones. If other choices reach couplet 2, `check` passes, even if that lead was meant to make a loop, and the taxa beyond it are left out. Asking for quotes around any taxon with a digit or a `#` would stop that, but would refuse some keys that work today.
 - **Should two taxa that differ only in case be refused?** `Type A` and `Type a` in a key's text are taken for one taxon, with no warning, and it's shown by its first spelling. Two such states are refused.
 - **Do keys with over 10,000 characters need quick suggestions?** They take about 15 s with 20,000 couplets and as many characters, and the time grows with the square of that. In a pipe, the last candidates don't appear until they're done. The alternatives are a cleverer count, or suggesting only when asked.
 - **Should a draft that's built by hand with a lead to nowhere be an error, in place of a panic?** A caller who loads keys from another format has to check each position first. To report it as a flaw, `Draft` would have to allow it, and `Key.check` rule it out.
@@ -16,6 +15,7 @@
 6. When I'm told how many candidates an observation would leave, making it leaves that many.
 7. A misspelled character or state is refused, and never quietly changes the answer.
 8. However my key was made, each couplet has two or more choices about characters, and a name or a couplet's number means just one thing.
+9. A lead with a digit in it, unless it's in quotes, either goes to the couplet of that number or has the key refused.
 
 ## Other rules
 - Candidates are listed in the order that the key first names them, and spelled as they are there. For a draft that's built by hand, that's its list of taxa.

@@ -179,8 +179,9 @@ fn Reader.read_lead(edit self, line: Int, text: Str) -> Lead {
     return :couplet(next)
   }
 
-  // Otherwise a mistyped number, such as "2a" or "#2", would become a taxon and cut routes short.
-  if unquoted(text) is none and resembles_number(text) {
+  // Otherwise "2a" or "go to 2" would become a taxon and cut routes short, and "Oak # rare" would
+  // become a second oak.
+  if unquoted(text) is none and needs_quotes(text) {
     fail error_at(line, "'{text}' isn't a couplet number; if it's a taxon, put it in double quotes")
   }
 
@@ -194,11 +195,7 @@ fn Reader.read_lead(edit self, line: Int, text: Str) -> Lead {
   :taxon(taxon)
 }
 
-// Whether the text begins with a digit of any script, or has one and no letter.
-fn resembles_number(text: Str) -> Bool {
-  (text.chars.first() is some(first) and unicode.is_digit(first))
-    or (not text.chars.any(unicode.is_letter) and text.chars.any(unicode.is_digit))
-}
+fn needs_quotes(taxon: Str) -> Bool { taxon.has('#') or taxon.chars.any(unicode.is_digit) }
 
 fn unquoted(text: Str) -> Str? {
   inside = try (try text.strip_prefix("\"")).strip_suffix("\"")

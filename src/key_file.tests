@@ -113,13 +113,24 @@ test "a lead written as #2 isn't taken for a taxon" {
     == "line 4: '#2' isn't a couplet number; if it's a taxon, put it in double quotes"
 }
 
-test "a taxon can have a number after a word, or be one in quotes" {
+test "a taxon in quotes can have a number in it, or be one" {
   draft = parse("""
     character a: x, y
-    1. a = x -> Carex sp. #2
-       a = x -> \u{7a2e}2
+    1. a = x -> "Carex sp. #2"
+       a = x -> "\u{7a2e}2"
        a = y -> "#2"
        a = y -> "2"
     """)
   expect draft.taxa == ["Carex sp. #2", "\u{7a2e}2", "#2", "2"]
+}
+
+test "a taxon with a digit or a # anywhere in it is refused, unless all of it is in quotes" {
+  lead = each("Carex sp. #2", "\u{7a2e}2", "Oak#", "#", `"Oak" # rare`, `"Oak" 2`, `"Form "B" 2"`)
+  expect error_in_choice("color = red -> {lead}")
+    == "line 3: '{lead}' isn't a couplet number; if it's a taxon, put it in double quotes"
+}
+
+test "a number in words or as a symbol is read as part of a taxon" {
+  lead = each("go to two", "go to II", "go to \u{2461}", "Oak\u{b2}")
+  expect parse("{declarations}1. color = red -> {lead}\ncolor = blue -> Jay").taxa[0] == lead
 }

@@ -376,6 +376,8 @@ test "a mistaken observation is refused" with scenarios {
 test "a key can't send escapes to the terminal" with scenarios {
   with_tool(() => {
     write_file("k", "character a: x, y\n1. a = x -> \u{1b}[2J\na = y -> Jay")
+    expect run_command("check k") == needs_quotes(2, "\\x1b[2J")
+    write_file("k", "character a: x, y\n1. a = x -> \"\u{1b}[2J\"\na = y -> Jay")
     expect run_command("identify k a=x").stdout == "Candidates (1 of 2):\n  \u{fffd}[2J\n"
 
     // Nor can it by a suggestion, or by a message about an observation or about the key.

@@ -8,7 +8,7 @@ chain() {
   awk -v count="$1" -v last="$2" 'BEGIN {
     for (i = 1; i <= count; i++) {
       printf "character c%d: yes, no\n", i
-      printf "%d. c%d = yes -> Taxon %d\n", i, i, i
+      printf "%d. c%d = yes -> \"Taxon %d\"\n", i, i, i
       printf "c%d = no -> %s\n", i, (i < count ? i + 1 : last)
     }
   }'
@@ -27,7 +27,7 @@ test "$code" = 1
 grep -q 'a path loops: 2 -> 3 -> .* -> 200000 -> 2$' err
 
 # Both choices of each couplet lead to the next, so there are 2^5000 routes.
-chain 5000 Last | awk '/yes ->/ && $1 != "5000." { $6 = $7 + 1; NF = 6 } { print }' > ladder.key
+chain 5000 Last | awk '/yes ->/ && $1 != "5000." { $6 = $1 + 1; NF = 6 } { print }' > ladder.key
 "$PROGRAM" identify ladder.key > out
 test "$(head -n 1 out)" = 'Candidates (2 of 2):'
 test "$(tail -n 1 out)" = '  c5000: yes (1), no (1)'
