@@ -4,11 +4,19 @@
 
 import ./advice
 import ./candidates { is_no_surer, is_truthful, keys_out }
-import ./draft { Draft }
+import ./draft { Character, Couplet, Draft }
 import ./key { Key }
 import ./names { is_among }
 import ./routes
 import ./specimen { Specimen, describes }
+
+// Whatever parts a key is built from, the caller gets it or an error, and never a crash.
+pub fn any_parts_are_safe(characters: [Character], couplets: [Couplet], taxa: [Text]) {
+  claim never panics
+
+  draft = Draft { characters, couplets, taxa }
+  _ = Key.check(draft) catch _ { return }
+}
 
 // Whatever else was observed, giving more of a character's states keeps every candidate.
 pub fn more_states_keep_candidates(

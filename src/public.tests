@@ -2,6 +2,8 @@
 // caller needs is private. model.tests does the same for the candidates and the suggestions.
 import keynav { BadObservation, Character, Choice, Condition, Couplet, Defect, Draft, Flaws }
 import keynav { Key, Lead, ParseError, Specimen }
+import random
+import ./model
 
 fn color_is(state: Size, lead: Lead) -> Choice {
   Choice { conditions: [Condition { character: 0, states: [state] }], lead }
@@ -35,11 +37,14 @@ test "a caller can look into why a key was refused" {
 }
 
 // Builds a key as a caller who loads a spreadsheet does, and returns what they'd show for it.
-fn verdict(take couplets: List<Couplet>) -> Text {
-  characters: List<Character> = [Character { name: "color", states: ["red", "blue"] }]
-  draft = Draft { characters, couplets, taxa: ["Robin", "Jay"] }
+fn verdict_on(characters: [Character], couplets: [Couplet], taxa: [Text]) -> Text {
+  draft = Draft { characters, couplets, taxa }
   _ = Key.check(draft) catch flaws { return flaws.describe(draft).join("; ") }
   "accepted"
+}
+
+fn verdict(couplets: [Couplet]) -> Text {
+  verdict_on([Character { name: "color", states: ["red", "blue"] }], couplets, ["Robin", "Jay"])
 }
 
 // The verdict on a single couplet, number 7, whose second choice has these parts.
@@ -84,4 +89,42 @@ test "a condition on a state that its character doesn't have is an error" {
 
 test "a condition with no states is an error" {
   expect verdict_on_choice(0, [], :taxon(1)) == "choice 2 of couplet 7 asks for no state of 'color'"
+}
+
+fn outside(edit rng: random.Rng, size: Int) -> Int {
+  [size, size + 1 + rng.below(9), Int.max_value(), -1, Int.min_value()][rng.below(5)]
+}
+
+// Spoils one part of a choice, in any of the five ways.
+fn spoil(edit rng: random.Rng, draft: Draft, edit choice: Choice) {
+  edit condition = choice.conditions[rng.below(choice.conditions.size)]
+  nth_state = rng.below(condition.states.size)
+  match rng.below(5) {
+    0 => condition.character = outside(edit rng, draft.characters.size)
+    1 => condition.states[nth_state] = outside(edit rng, model.states.size)
+    2 => condition.states.clear()
+    3 => choice.lead = :couplet(outside(edit rng, draft.couplets.size))
+    else => choice.lead = :taxon(outside(edit rng, draft.taxa.size))
+  }
+}
+
+test "a slip in any choice is shown at that choice, even among other flaws" (seed: u64) {
+  var rng = random.new(seed)
+  draft = keynav.parse(model.text_of(model.tangled_key(edit rng)))
+  for at, couplet in draft.couplets {
+    for nth in 0..couplet.choices.size {
+      var spoiled = copy draft.couplets
+      spoil(edit rng, draft, edit spoiled[at].choices[nth])
+      expect verdict_on(draft.characters, spoiled, draft.taxa)
+        .starts_with("choice {nth + 1} of couplet {model.number_of(at)} ")
+    }
+  }
+}
+
+test "any parts at all get a verdict that can be shown" (
+  characters: List<Character>,
+  couplets: List<Couplet>,
+  taxa: List<Text>,
+) {
+  expect not verdict_on(characters, couplets, taxa).is_empty()
 }
