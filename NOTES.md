@@ -4,7 +4,6 @@
 - **A key may ask about one character twice on a path. Should the two answers have to agree?** The spec says that an uncertain character means following all the choices it allows, so each choice is judged by itself. If color is unknown, a path that takes "red" and later "blue" is followed, though no one specimen could take it. That can keep a taxon too many, but never drops one. In the same way, a couplet counts as reachable if a chain of leads gets there, whatever the choices on the way ask for. So `check` passes a couplet that no one specimen can get to.
 - **Should two taxa that differ only in case be refused?** `Type A` and `Type a` in a key's text are taken for one taxon, with no warning, and it's shown by its first spelling. Two such states are refused.
 - **Do keys with over 10,000 characters need quick suggestions?** They take about 15 s with 20,000 couplets and as many characters, and the time grows with the square of that. In a pipe, the last candidates don't appear until they're done. The alternatives are a cleverer count, or suggesting only when asked.
-- **Should a draft that's built by hand with a lead to nowhere be an error, in place of a panic?** A caller who loads keys from another format has to check each position first. To report it as a flaw, `Draft` would have to allow it, and `Key.check` rule it out.
 
 ## Rules that must always hold
 1. A taxon that fits what I observed is never left out of the answer.
@@ -16,6 +15,7 @@
 7. A misspelled character or state is refused, and never quietly changes the answer.
 8. However my key was made, each couplet has two or more choices about characters, and a name or a couplet's number means just one thing.
 9. A lead with a digit in it, unless it's in quotes, either goes to the couplet of that number or has the key refused.
+10. Whatever parts I build a key from, I get a checked key or an error, and never a crash.
 
 ## Other rules
 - Candidates are listed in the order that the key first names them, and spelled as they are there. For a draft that's built by hand, that's its list of taxa.
@@ -23,6 +23,7 @@
 - `identify` refuses a flawed key, even if this specimen wouldn't meet the flaw.
 - A line with a lone CR, a U+2028 or another of Unicode's line breaks in the middle is refused, even if it's a comment.
 - A lead to a couplet that doesn't exist is refused, and so is a choice that names one character twice. Couplet numbers needn't be in order. A character or a state needn't be used.
+- `Draft.new` reports only the first mistake, in the order of the couplets and their choices, with a choice's conditions before its lead. It says nothing of stranded couplets or loops. A negative position is a mistake like any other.
 - A draft that's built by hand is refused if two characters, two states of one character or two taxa have the same name, two couplets have the same number, a couplet has fewer than two choices, or a choice asks about no character or about one twice. One such defect is shown, along with any stranded couplets and loop.
 - In a key's text, no name can contain `->`. A character's name can't contain `:`, `=` or `;`, or begin like a comment or a couplet. A state can't contain `,` or `;`, or be `?`.
 - The command refuses two observations of one character. In the library, the later one replaces the earlier.

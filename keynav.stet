@@ -10,13 +10,16 @@ import ./src/key
 import ./src/key_file
 import ./src/specimen
 
-// A key that hasn't been checked. Parse one, or build it from these parts.
+// A key that hasn't been checked. Parse one, or give these parts to Draft.new, which may fail with
+// BadParts.
 pub type Draft = draft.Draft
 pub type Character = draft.Character
 pub type Couplet = draft.Couplet
 pub type Choice = draft.Choice
 pub type Condition = draft.Condition
 pub type Lead = draft.Lead
+pub type BadParts = draft.BadParts
+pub type Slip = draft.Slip
 
 pub type ParseError = key_file.ParseError
 

@@ -21,8 +21,8 @@ pub spec fn is_narrowed(
   character: Size,
   state: Size,
 ) -> Bool {
-  every other: Size {
-    every its_state: Size {
+  every other: Int {
+    every its_state: Int {
       may_have(after, other, its_state)
         == if other == character { its_state == state } else { may_have(before, other, its_state) }
     }
@@ -172,7 +172,7 @@ fn try_states(draft: Draft, seen: Observations, character: Size, states: [Size])
 
   var trial = copy seen, outcomes = List<Outcome>()
   for done, state in states {
-    invariant every other: Size { other == character or trial.get(other) == seen.get(other) }
+    invariant every other: Int { other == character or trial.get(other) == seen.get(other) }
     invariant outcomes.size == done and every at, outcome in outcomes {
       outcome.state == draft.characters[character].states[states[at]]
         and would_leave(draft, seen, character, states[at], outcome.candidates_left)
@@ -257,7 +257,7 @@ fn asked_characters(draft: Draft, seen: Observations) -> List<Bool> {
 }
 
 fn flag_characters(edit flags: [Bool], choice: Choice) {
-  proved require every condition in choice.conditions { condition.character < flags.size }
+  proved require every condition in choice.conditions { 0 <= condition.character < flags.size }
   claim every character in 0..flags.size {
     flags[character] == ((old flags)[character] or asks_about(choice, character))
   }

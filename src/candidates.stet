@@ -54,8 +54,8 @@ pub fn flags(draft: Draft, seen: Observations) -> List<Bool> {
 
 // Whether `vague` leaves open every state that `sharp` does.
 pub spec fn is_no_surer(vague: Observations, sharp: Observations) -> Bool {
-  every character: Size {
-    every state: Size {
+  every character: Int {
+    every state: Int {
       if may_have(sharp, character, state) { may_have(vague, character, state) }
     }
   }
@@ -144,7 +144,7 @@ pub spec fn keys_out(draft: Draft, actual: [Size], from: Int, taxon: Int, steps:
 
   steps > 0 and 0 <= from < draft.couplets.size and any choice in draft.couplets[from].choices {
     (every condition in choice.conditions {
-      condition.character < actual.size and condition.states.has(actual[condition.character])
+      0 <= condition.character < actual.size and condition.states.has(actual[condition.character])
     })
       and match choice.lead {
         :taxon(named) => named == taxon
@@ -155,7 +155,9 @@ pub spec fn keys_out(draft: Draft, actual: [Size], from: Int, taxon: Int, steps:
 
 // Whether no observation rules out the state that the specimen really has.
 pub spec fn is_truthful(seen: Observations, actual: [Size]) -> Bool {
-  every character, states in seen { character < actual.size and states.has(actual[character]) }
+  every character, states in seen {
+    0 <= character < actual.size and states.has(actual[character])
+  }
 }
 
 // However little was seen of a specimen, the taxon that it really is stays in the answer.

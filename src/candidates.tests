@@ -11,7 +11,7 @@ const birds = """
      size = large -> Jay
   """
 
-fn fitting(observations: [(Size, List<Size>)]) -> List<Bool> {
+fn fitting(observations: [(Int, List<Int>)]) -> List<Bool> {
   flags(key_file.parse(birds), Map.of_pairs(observations))
 }
 

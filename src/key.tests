@@ -28,17 +28,17 @@ type Parts {
 
 fn complaints(parts: Parts) -> List<Text> {
   start: List<Choice> = [asking([0], :couplet(1)), asking([0], :taxon(0))]
-  draft = Draft {
-    characters: parts.characters.map(name => Character { name, states: parts.states }),
-    couplets: [
+  draft = Draft.new(
+    parts.characters.map(name => Character { name, states: parts.states }),
+    [
       Couplet { number: 10, choices: start },
       Couplet {
         number: parts.last_number,
         choices: parts.asked.map(one => asking(one, :taxon(1))),
       },
     ],
-    taxa: parts.taxa,
-  }
+    parts.taxa,
+  )
 
   _ = Key.check(draft) catch flaws { return flaws.describe(draft) }
   []
@@ -89,7 +89,8 @@ fn expect_the_models_verdict(links: [List<Size>]) {
   joins = closure(links)
   stranded = List.filled_by(links.size, at => Size(at)).filter(at => at > 0 and not joins[0][at])
   has_loop = List.filled_by(links.size, at => joins[at][at]).has(true)
-  _ = Key.check(draft_of_links(links)) catch flaws {
+  draft = draft_of_links(links)
+  _ = Key.check(draft) catch flaws {
     expect flaws.stranded == stranded and (flaws.loop_stops is not none) == has_loop
     expect has_loop or not stranded.is_empty()
     if flaws.loop_stops is some(stops) {

@@ -52,7 +52,9 @@ pub fn parse(text: Str) -> Draft fails ParseError {
   outlines = replace(edit reader.outlines, [])
   var couplets = List<Couplet>()
   for outline in outlines { couplets.push(reader.read_couplet(outline)) }
-  Draft { characters: take reader.characters, couplets, taxa: take reader.taxa }
+  Draft.new(take reader.characters, couplets, take reader.taxa) catch _ {
+    panic("each position was looked up as it was read")
+  }
 }
 
 fn error_at(line: Int, take message: Text) -> ParseError { ParseError { line, message } }

@@ -14,7 +14,7 @@ import ./specimen { Specimen, describes }
 pub fn any_parts_are_safe(characters: [Character], couplets: [Couplet], taxa: [Text]) {
   claim never panics
 
-  draft = Draft { characters, couplets, taxa }
+  draft = Draft.new(characters, couplets, taxa) catch _ { return }
   _ = Key.check(draft) catch _ { return }
 }
 

@@ -120,7 +120,7 @@ spec fn are_ranked(
         })
         and every at in 0..tried[from] {
           if choices[at].lead is :couplet(next) {
-            next < marks.size
+            0 <= next < marks.size
               and marks[next] is :finished
               and if marks[from] is :finished { ranks[next] < ranks[from] }
           }

@@ -1,20 +1,17 @@
 // Uses the library by its name, as another project does, so this can't compile if something that a
 // caller needs is private. model.tests does the same for the candidates and the suggestions.
-import keynav { BadObservation, Character, Choice, Condition, Couplet, Defect, Draft, Flaws }
-import keynav { Key, Lead, ParseError, Specimen }
+import keynav { BadObservation, BadParts, Character, Choice, Condition, Couplet, Defect, Draft }
+import keynav { Flaws, Key, Lead, ParseError, Slip, Specimen }
 import random
 import ./model
 
-fn color_is(state: Size, lead: Lead) -> Choice {
+fn color_is(state: Int, lead: Lead) -> Choice {
   Choice { conditions: [Condition { character: 0, states: [state] }], lead }
 }
 
 fn birds(take choices: List<Choice>) -> Draft {
-  Draft {
-    characters: [Character { name: "color", states: ["red", "blue"] }],
-    couplets: [Couplet { number: 1, choices }],
-    taxa: ["Robin", "Jay"],
-  }
+  color = Character { name: "color", states: ["red", "blue"] }
+  Draft.new([color], [Couplet { number: 1, choices }], ["Robin", "Jay"])
 }
 
 test "a caller can build a key by hand, and identify a specimen with it" {
@@ -27,6 +24,12 @@ test "a caller can build a key by hand, and identify a specimen with it" {
 
 test "a caller can look into why a key was refused" {
   expect keynav.parse("\n1.") fails ParseError { line: some(2), .. }
+  expect birds([color_is(0, :taxon(0)), color_is(1, :couplet(5))]) fails BadParts.bad_choice(
+    0,
+    1,
+    1,
+    Slip.no_such_couplet(5),
+  )
 
   draft = birds([color_is(0, :couplet(0))])
   expect Key.check(draft) fails Flaws {
@@ -38,7 +41,7 @@ test "a caller can look into why a key was refused" {
 
 // Builds a key as a caller who loads a spreadsheet does, and returns what they'd show for it.
 fn verdict_on(characters: [Character], couplets: [Couplet], taxa: [Text]) -> Text {
-  draft = Draft { characters, couplets, taxa }
+  draft = Draft.new(characters, couplets, taxa) catch e { return "{e}" }
   _ = Key.check(draft) catch flaws { return flaws.describe(draft).join("; ") }
   "accepted"
 }
@@ -49,7 +52,7 @@ fn verdict(couplets: [Couplet]) -> Text {
 
 // The verdict on a single couplet, number 7, whose second choice has these parts.
 fn verdict_on_choice(character: Int, states: [Int], lead: Lead) -> Text {
-  condition = Condition { character, states: states.map(state => state) }
+  condition = Condition { character, states }
   choices: List<Choice> = [color_is(0, :taxon(0)), Choice { conditions: [condition], lead }]
   verdict([Couplet { number: 7, choices }])
 }

@@ -5,12 +5,12 @@ must only panic explicitly
 import ./draft { Choice, Condition, Draft, Lead }
 
 // The states that each observed character may have. A character that has no entry is unknown.
-pub type Observations = Map<Size, List<Size>>
+pub type Observations = Map<Int, List<Int>>
 
 // The positions of some couplets, in the order that they're visited.
 pub spec data Route { stops: List<Int> }
 
-pub spec fn may_have(seen: Observations, character: Size, state: Size) -> Bool {
+pub spec fn may_have(seen: Observations, character: Int, state: Int) -> Bool {
   if seen.get(character) is some(states) { states.has(state) } else { true }
 }
 
@@ -112,7 +112,7 @@ spec fn are_reachable(draft: Draft, seen: Observations, flags: [Bool]) -> Bool {
 pub spec fn are_followed(seen: Observations, choices: [Choice], flags: [Bool]) -> Bool {
   every choice in choices {
     if choice.lead is :couplet(next) and is_allowed(seen, choice) {
-      next < flags.size and flags[next]
+      0 <= next < flags.size and flags[next]
     }
   }
 }

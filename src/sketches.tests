@@ -14,7 +14,7 @@ pub fn draft_of_links(links: [List<Size>]) -> Draft {
 
   state_count = couplets.map(couplet => couplet.choices.size).max() else 0
   character = Character { name: "form", states: List.filled_by(state_count, n => "form {n}") }
-  Draft { characters: [character], couplets, taxa: ["Oak"] }
+  Draft.new([character], couplets, ["Oak"])
 }
 
 fn choice_of(state: Size, lead: Lead) -> Choice {

@@ -12,9 +12,9 @@ import ./routes { Observations, is_allowed, is_reachable, may_have }
 pub type Specimen { pub readonly key: read Key, pub readonly seen: Observations }
   // Each observation leaves open some states of a character that the key has.
   claim every position, states in @seen {
-    position < @key.draft.characters.size
+    0 <= position < @key.draft.characters.size
       and states.size > 0
-      and every state in states { state < @key.draft.characters[position].states.size }
+      and every state in states { 0 <= state < @key.draft.characters[position].states.size }
   }
 
 pub type BadObservation =

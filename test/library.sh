@@ -1,5 +1,5 @@
 #!/bin/sh
-# Adds the library to a new project, as its users do, and runs README.md's example there.
+# Adds the library to a new project, as its users do, and runs README.md's examples there.
 set -eu
 
 library=$(cd "$(dirname "$0")/.." && pwd)
@@ -11,12 +11,21 @@ stet new . tool empty
 stet add "$library" field/keynav
 
 cp "$library/examples/trees.key" src/
-sed -n '/^```stet$/,/^```$/p' "$library/README.md" | grep -v '^```' > src/main.stet
+sed -n '/^```stet$/,/^```$/p' "$library/README.md" | grep -v '^```' > examples
+{ grep '^import ' examples; grep -v '^import ' examples; } > src/main.stet
 cat >> src/main.stet <<'END'
 
 const trees: [u8] = embed "trees.key"
 
-fn main() { show(trees.utf8_lossy()) }
+fn main() {
+  show(trees.utf8_lossy())
+  show_by_hand(:taxon(1))
+  show_by_hand(:couplet(5))
+  show_by_hand(:taxon(-1))
+
+  // Another project can compare two drafts.
+  Console.print("{keynav.parse(trees.utf8_lossy()) == keynav.parse(trees.utf8_lossy())}")
+}
 END
 
 stet run src/main.stet > printed
@@ -32,4 +41,9 @@ Oak
 Holly
 Beech
 Look at foliage
+Robin
+Jay
+choice 2 of couplet 1 leads to the couplet at position 5, which the key doesn't have
+choice 2 of couplet 1 leads to the taxon at position -1, which the key doesn't have
+true
 END
