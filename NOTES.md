@@ -1,9 +1,7 @@
 # Notes
 
 ## Open questions
-- **A key may ask about one character twice on a path. Should the two answers have to agree?** The spec says that an uncertain character means following all the choices it allows, so each choice is judged by itself. If color is unknown, a path that takes "red" and later "blue" is followed, though no one specimen could take it. That can keep a taxon too many, but never drops one. In the same way, a couplet counts as reachable if a chain of leads gets there, whatever the choices on the way ask for. So `check` passes a couplet that no one specimen can get to.
-- **Should two taxa that differ only in case be refused?** `Type A` and `Type a` in a key's text are taken for one taxon, with no warning, and it's shown by its first spelling. Two such states are refused.
-- **Do keys with over 10,000 characters need quick suggestions?** They take about 15 s with 20,000 couplets and as many characters, and the time grows with the square of that. In a pipe, the last candidates don't appear until they're done. The alternatives are a cleverer count, or suggesting only when asked.
+None.
 
 ## Rules that must always hold
 1. A taxon that fits what I observed is never left out of the answer.
@@ -18,6 +16,9 @@
 10. Whatever parts I build a key from, I get a checked key or an error, and never a crash.
 
 ## Other rules
+- Each choice is judged by itself, even where a path asks about one character twice. That goes for candidates and for which couplets can be reached, so `check` passes a couplet that no one specimen can get to. A taxon too many is the safe mistake.
+- `Type A` and `Type a` in a key's text are one taxon, with no warning, and it's shown by its first spelling.
+- Suggestions may take time that grows with the square of a key's size, since no real key has 10,000 characters.
 - Candidates are listed in the order that the key first names them, and spelled as they are there. For a draft that's built by hand, that's its list of taxa.
 - Only the first mistake that's found in a key's text is reported. Declarations, couplets' numbers and missing arrows are checked through the whole text, before the rest of any choice. Once it can be read, every stranded couplet is shown, along with one loop, which may be among the stranded couplets.
 - `identify` refuses a flawed key, even if this specimen wouldn't meet the flaw.

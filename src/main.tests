@@ -157,6 +157,31 @@ test "a character, a state or a comment needs no quotes for a digit" with scenar
   })
 }
 
+test "two spellings of a taxon are one taxon, shown by the first" with scenarios {
+  with_tool(() => {
+    write_file("k", key_with_leads("Type A", "Type a", "Jay"))
+    expect run_command("identify k size=large color=red")
+      == printed(["Candidates (1 of 2):", "  Type A"])
+  })
+}
+
+test "each choice is judged by itself, even if a path asks about color twice" with scenarios {
+  with_tool(() => {
+    write_file(
+      "k",
+      """
+        character color: red, blue
+        1. color = red -> 2
+           color = blue -> Jay
+        2. color = red -> Robin
+           color = blue -> Bluebird
+        """,
+    )
+    expect run_command("identify k --suggest 0")
+      == printed(["Candidates (3 of 3):", "  Jay", "  Robin", "  Bluebird"])
+  })
+}
+
 test "identify lists the taxa that fit known, narrowed and unknown characters" with scenarios {
   with_tool(() => {
     expect run_command("identify trees.key foliage=needles needles=paired").stdout
