@@ -9,7 +9,7 @@
 //        margin = toothed, smooth -> Beech
 import unicode
 import ./draft { Character, Choice, Condition, Couplet, Draft, Lead }
-import ./names
+import ./names { is_number }
 
 // The line is none if the fault is with the whole text.
 pub data ParseError { line: Int?, message: Text }
@@ -63,10 +63,6 @@ fn error_at(line: Int, take message: Text) -> ParseError { ParseError { line, me
 fn has_inner_break(line: Str) -> Bool {
   if line.bytes.all(byte => byte is ' '..='~') { return false }  // This is much quicker.
   unicode.trim(line).chars.any(char => char is '\n'..='\r' | '\u{85}' | '\u{2028}' | '\u{2029}')
-}
-
-fn is_number(text: Str) -> Bool {
-  not text.is_empty() and text.bytes.all(byte => byte.is_digit())
 }
 
 // Splits "12. rest" into "12" and "rest".

@@ -30,6 +30,10 @@ pub spec fn are_distinct(list: [Text]) -> Bool {
   }
 }
 
+pub fn is_number(text: Str) -> Bool {
+  not text.is_empty() and text.bytes.all(byte => byte.is_digit())
+}
+
 // Splits a list such as "lobed, toothed". A blank name is kept, for the caller to refuse.
 pub fn split_list(text: Str) -> List<Text> { text.split(',').map(name => tidy(name)) }
 

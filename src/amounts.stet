@@ -1,0 +1,145 @@
+// Amounts of measures and counts, such as "3 to 8 cm", and the values that they cover.
+//
+// A value is an Int, so that it's compared exactly. A count's value is the count itself. A
+// measure's is twice its billionths of the measure's own unit, and each odd value stands for all
+// that lies between two billionths. So "over 3" begins at the value after 3, as it does for a
+// count.
+import unicode
+import ./names
+
+const decimal_places = 9
+
+// The largest number that can be written, as a count or in billionths.
+const largest_number = 1_000_000_000_000_000_000
+
+// The last value, where an amount with no upper end stops. Any other amount stops before it.
+pub const endless = 2 * largest_number
+
+// An unbroken run of values, which includes both ends.
+pub data Span { first: Int, last: Int } where 0 <= first <= last <= endless
+
+// How a character that has no states is observed.
+pub type Scale = count | measure(unit: Text)
+
+// It keeps its scale, so that it can't be used for a character whose values mean something else.
+pub type Amount { pub readonly scale: Scale, pub readonly span: Span }
+
+pub Amount is Equal
+
+pub data BadAmount { written: Text, fault: AmountFault }
+
+pub table AmountFault | reason: Str {
+  unreadable          | "an amount is written like 5, 3 to 8, under 3, over 8 or 8 or more"
+  several             | "a measure takes just one amount, and its decimals follow a point"
+  wrong_unit          | "its unit isn't the measure's own, and doesn't convert to it"
+  unit_of_count       | "a count has no unit"
+  not_whole           | "a count has no decimal point"
+  no_value            | "an amount has to fit some value"
+  too_large           | "a count can have 18 digits, and a measure 9 before the point in its own unit"
+  too_fine            | "a measure can have 9 digits after the point in its own unit"
+}
+
+pub BadAmount is Shown {
+  fn text(self) -> Text { "'{@written}' is refused: {@fault.reason}" }
+}
+
+// Whether this is one word of letters, which may have accents or vowel signs.
+pub fn is_unit(text: Str) -> Bool {
+  var has_letter = false
+  for char in text.chars {
+    if unicode.is_letter(char) {
+      has_letter = true
+    } else if not has_letter or unicode.category(char) is not :nonspacing_mark | :spacing_mark {
+      return false
+    }
+  }
+
+  has_letter
+}
+
+// Reads one amount, in any of the forms that README.md lists.
+pub fn Amount.read(text: Str, scale: Scale) -> Amount fails BadAmount {
+  span = read_span(text, scale) catch fault { fail BadAmount { written: text, fault } }
+  Amount { scale, span }
+}
+
+fn read_span(written: Str, scale: Scale) -> Span fails AmountFault {
+  if scale is :measure(_) and written.has(',') { fail :several }
+  text = names.tidy(written).lower_ascii()
+  (numbers, after) = unicode.split_suffix_where(text, char => char is not '0'..='9')
+  if numbers.is_empty() { fail :unreadable }
+  places = places_for(after.trim_suffix(" or more").trim(), scale)
+  has_or_more = after.ends_with(" or more")
+
+  ends = numbers.replace(" to ", "-").replace("\u{2013}", "-").split('-').map(end => end.trim())
+  (first, last): (Int, Int?) = match ends {
+    [only] if has_or_more => (read_value(only, scale, places), none)
+    [only] if only.starts_with("over ") => (read_first(only, scale, places), none)
+    [only] if only.starts_with("under ") => (0, read_last(only, scale, places))
+    [only] => (read_value(only, scale, places), read_value(only, scale, places))
+    [low, high] if not has_or_more =>
+      (read_first(low, scale, places), read_last(high, scale, places))
+    else => fail :unreadable
+  }
+
+  // The largest number is only for "under" and "or more", so that whatever is left on either side
+  // of an amount can be written too.
+  limit = value_of(largest_number, scale)
+  if first > limit or (last is some(end) and end >= limit) { fail :too_large }
+  if last is some(end) and end < first { fail :no_value }
+  Span { first, last: last else endless }
+}
+
+// How many places to move the point of a number in this unit, to make it a count or billionths.
+fn places_for(unit: Str, scale: Scale) -> Int fails AmountFault {
+  if not unit.is_empty() and not is_unit(unit) { fail :unreadable }
+  match scale {
+    :count => if unit.is_empty() { 0 } else { fail :unit_of_count }
+    :measure(own) => {
+      if unit.is_empty() or names.identity(unit) == names.identity(own) { return decimal_places }
+      from = Length.from_name(names.identity(unit)) else fail :wrong_unit
+      to = Length.from_name(names.identity(own)) else fail :wrong_unit
+      decimal_places + from.zeros - to.zeros
+    }
+  }
+}
+
+// Each is a 1 and this many zeros, in millimeters.
+table Length | zeros: Int {
+  mm         | 0
+  cm         | 1
+  m          | 3
+}
+
+fn read_first(text: Str, scale: Scale, places: Int) -> Int fails AmountFault {
+  number = text.strip_prefix("over ") else return read_value(text, scale, places)
+  read_value(number, scale, places) + 1
+}
+
+fn read_last(text: Str, scale: Scale, places: Int) -> Int fails AmountFault {
+  number = text.strip_prefix("under ") else return read_value(text, scale, places)
+  read_value(number, scale, places) - 1
+}
+
+fn read_value(text: Str, scale: Scale, places: Int) -> Int fails AmountFault {
+  (whole, fraction) = text.cut('.')
+  if not names.is_number(whole) { fail :unreadable }
+  if fraction is some(digits) {
+    if not names.is_number(digits) { fail :unreadable }
+    if scale is :count { fail :not_whole }
+  }
+
+  decimals = without_last_zeros(fraction else "")
+  if decimals.size > places { fail :too_fine }
+  number = "{whole}{decimals.pad_end(places, '0')}".to_int() else fail :too_large
+  if number > largest_number { fail :too_large }
+  value_of(number, scale)
+}
+
+fn value_of(number: Int, scale: Scale) -> Int {
+  if scale is :count { number } else { 2 * number }
+}
+
+fn without_last_zeros(digits: Str) -> Str {
+  unicode.split_suffix_where(digits, char => char == '0').0
+}
