@@ -4,11 +4,13 @@
 pub module
 
 import ./src/advice
+import ./src/amounts
 import ./src/defects
 import ./src/draft
 import ./src/key
 import ./src/key_file
 import ./src/specimen
+import ./src/spans
 
 // A key that hasn't been checked. Parse one, or give these parts to Draft.new, which may fail with
 // BadParts.
@@ -20,6 +22,16 @@ pub type Condition = draft.Condition
 pub type Lead = draft.Lead
 pub type BadParts = draft.BadParts
 pub type Slip = draft.Slip
+
+// A measure or a count has a Scale, and its conditions have Amounts. Amount.read makes one from
+// text, or fails with a BadAmount.
+pub type Scale = amounts.Scale
+pub type Amount = amounts.Amount
+pub type BadAmount = amounts.BadAmount
+pub type AmountFault = amounts.AmountFault
+
+// The values that an amount or an observation covers.
+pub type Span = spans.Span
 
 pub type ParseError = key_file.ParseError
 

@@ -3,6 +3,7 @@
 import ./candidates
 import ./draft { Choice, Draft }
 import ./routes { Observations, is_allowed, is_reachable, may_have }
+import ./spans { Span }
 import ./specimen { Specimen }
 
 // How many candidates would be left, if a character were found to have this state.
@@ -178,7 +179,7 @@ fn try_states(draft: Draft, seen: Observations, character: Size, states: [Size])
         and would_leave(draft, seen, character, states[at], outcome.candidates_left)
     }
 
-    trial[character] = [state]
+    trial[character] = [Span.of_state(state)]
     candidates_left = count_candidates(draft, trial)
     proof one_trial_is_enough(draft, seen, trial, character, state)
     outcomes.push(Outcome { state: draft.characters[character].states[state], candidates_left })
@@ -276,5 +277,5 @@ fn possible_states(draft: Draft, seen: Observations, character: Size) -> List<Si
 
   all = List.filled_by(draft.characters[character].states.size, state => Size(state))
   observed = seen.get(character) else return all
-  all.filter(state => observed.has(state))
+  all.filter(state => observed.any(span => span.has(state)))
 }

@@ -6,17 +6,12 @@
 // count.
 import unicode
 import ./names
+import ./spans { Span, endless, is_in }
 
 const decimal_places = 9
 
 // The largest number that can be written, as a count or in billionths.
-const largest_number = 1_000_000_000_000_000_000
-
-// The last value, where an amount with no upper end stops. Any other amount stops before it.
-pub const endless = 2 * largest_number
-
-// An unbroken run of values, which includes both ends.
-pub data Span { first: Int, last: Int } where 0 <= first <= last <= endless
+const largest_number = endless / 2
 
 // How a character that has no states is observed.
 pub type Scale = count | measure(unit: Text)
@@ -61,6 +56,20 @@ pub fn is_unit(text: Str) -> Bool {
 pub fn Amount.read(text: Str, scale: Scale) -> Amount fails BadAmount {
   span = read_span(text, scale) catch fault { fail BadAmount { written: text, fault } }
   Amount { scale, span }
+}
+
+// Reads the amounts of one condition or observation, of which any may hold.
+pub fn read_all(texts: [Text], scale: Scale) -> List<Amount> fails BadAmount {
+  if scale is :measure(_) and texts.size > 1 {
+    fail BadAmount { written: texts.join(","), fault: :several }
+  }
+
+  texts.map(text => Amount.read(text, scale))
+}
+
+// Whether the text is an amount that includes this value.
+pub spec fn covers(text: Str, scale: Scale, value: Int) -> Bool {
+  Amount.read(text, scale) returns amount and is_in(value, amount.span)
 }
 
 fn read_span(written: Str, scale: Scale) -> Span fails AmountFault {

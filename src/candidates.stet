@@ -52,11 +52,11 @@ pub fn flags(draft: Draft, seen: Observations) -> List<Bool> {
   fits
 }
 
-// Whether `vague` leaves open every state that `sharp` does.
+// Whether `vague` leaves open every value that `sharp` does.
 pub spec fn is_no_surer(vague: Observations, sharp: Observations) -> Bool {
   every character: Int {
-    every state: Int {
-      if may_have(sharp, character, state) { may_have(vague, character, state) }
+    every value: Int {
+      if may_have(sharp, character, value) { may_have(vague, character, value) }
     }
   }
 }
@@ -83,7 +83,7 @@ pub proof fn doubt_keeps_candidates(draft: Draft, sharp: Observations, vague: Ob
   }
 }
 
-// The answer only depends on which states are left open, and not on how that was recorded.
+// The answer only depends on which values are left open, and not on how that was recorded.
 pub proof fn same_doubt_same_candidates(draft: Draft, one: Observations, other: Observations) {
   require is_no_surer(one, other), is_no_surer(other, one)
   claim positions(draft, one) == positions(draft, other)
@@ -137,14 +137,17 @@ pub proof fn open_choices_keep_candidates(draft: Draft, seen: Observations, late
   routes.nothing_is_missed(draft, seen, in_both)
 }
 
-// Whether someone who knew each of a specimen's `actual` states could follow the key by hand from
+// Whether someone who knew each of a specimen's `actual` values could follow the key by hand from
 // this couplet to the taxon, in at most this many steps. It shares no definition with the search.
-pub spec fn keys_out(draft: Draft, actual: [Size], from: Int, taxon: Int, steps: Int) -> Bool {
+pub spec fn keys_out(draft: Draft, actual: [Int], from: Int, taxon: Int, steps: Int) -> Bool {
   decreases max(steps, 0)
 
   steps > 0 and 0 <= from < draft.couplets.size and any choice in draft.couplets[from].choices {
     (every condition in choice.conditions {
-      0 <= condition.character < actual.size and condition.states.has(actual[condition.character])
+      0 <= condition.character < actual.size
+        and (condition.states.has(actual[condition.character]) or any amount in condition.amounts {
+          amount.span.first <= actual[condition.character] <= amount.span.last
+        })
     })
       and match choice.lead {
         :taxon(named) => named == taxon
@@ -153,10 +156,11 @@ pub spec fn keys_out(draft: Draft, actual: [Size], from: Int, taxon: Int, steps:
   }
 }
 
-// Whether no observation rules out the state that the specimen really has.
-pub spec fn is_truthful(seen: Observations, actual: [Size]) -> Bool {
-  every character, states in seen {
-    0 <= character < actual.size and states.has(actual[character])
+// Whether no observation rules out the value that the specimen really has.
+pub spec fn is_truthful(seen: Observations, actual: [Int]) -> Bool {
+  every character, possible in seen {
+    0 <= character < actual.size
+      and any span in possible { span.first <= actual[character] <= span.last }
   }
 }
 
@@ -164,7 +168,7 @@ pub spec fn is_truthful(seen: Observations, actual: [Size]) -> Bool {
 pub proof fn true_taxon_is_kept(
   draft: Draft,
   seen: Observations,
-  actual: [Size],
+  actual: [Int],
   taxon: Size,
   steps: Int,
 ) {
@@ -178,7 +182,7 @@ pub proof fn true_taxon_is_kept(
 proof fn keying_out_finds_a_candidate(
   draft: Draft,
   seen: Observations,
-  actual: [Size],
+  actual: [Int],
   from: Int,
   taxon: Int,
   steps: Int,

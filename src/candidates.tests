@@ -1,4 +1,5 @@
 import ./key_file
+import ./spans { Span }
 
 // Jay comes out twice, and Robin needs two characters.
 const birds = """
@@ -11,8 +12,13 @@ const birds = """
      size = large -> Jay
   """
 
-fn fitting(observations: [(Int, List<Int>)]) -> List<Bool> {
-  flags(key_file.parse(birds), Map.of_pairs(observations))
+fn fitting(observations: [(Int, List<Size>)]) -> List<Bool> {
+  var seen = Observations()
+  for (character, states) in observations {
+    seen[character] = states.map(state => Span.of_state(state))
+  }
+
+  flags(key_file.parse(birds), seen)
 }
 
 test "with nothing observed, every taxon fits" { expect fitting([]) == [true, true, true] }

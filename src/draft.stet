@@ -4,11 +4,15 @@
 
 must only panic explicitly
 
-// An observable feature, such as leaf shape, and the states that it can have.
-pub data Character { name: Text, states: List<Text> }
+import ./amounts { Amount, Scale, is_unit }
 
-// Holds for a specimen whose character has any one of these states.
-pub data Condition { character: Int, states: List<Int> }
+// An observable feature, such as leaf shape, and the states that it can have. A measure or a count
+// has a scale in their place.
+pub data Character { name: Text, states: List<Text> = [], scale: Scale? = none }
+
+// Holds for a specimen whose character has any one of these states, or a value in any one of these
+// amounts.
+pub data Condition { character: Int, states: List<Int> = [], amounts: List<Amount> = [] }
 
 pub type Lead = couplet(Int) | taxon(Int)
 
@@ -26,6 +30,12 @@ pub type Draft {
 }
   claim @couplets.size > 0
 
+  // A measure or a count has no states, and a measure's unit is a word.
+  claim every character in @characters {
+    (character.scale is none or character.states.size == 0)
+      and if character.scale is some(:measure(unit)) { is_unit(unit) }
+  }
+
   // Every position refers to something, and no condition is impossible to meet.
   claim every couplet in @couplets {
     every choice in couplet.choices {
@@ -40,10 +50,23 @@ pub type Draft {
     every choice in couplet.choices {
       every condition in choice.conditions {
         0 <= condition.character < @characters.size
-          and condition.states.size > 0
+          and condition.states.size + condition.amounts.size > 0
           and every state in condition.states {
             0 <= state < @characters[condition.character].states.size
           }
+      }
+    }
+  }
+
+  // Each amount is on its character's scale, and a measure is asked for just one.
+  claim every couplet in @couplets {
+    every choice in couplet.choices {
+      every condition in choice.conditions {
+        every amount in condition.amounts {
+          @characters.get(condition.character) is some(character)
+            and character.scale == amount.scale
+            and (amount.scale is :count or condition.amounts.size == 1)
+        }
       }
     }
   }
@@ -52,7 +75,11 @@ pub Draft is Equal
 
 // Why some parts don't make a draft. `couplet` and `choice` are positions, and `number` is the
 // couplet's own.
-pub type BadParts = no_couplets | bad_choice(couplet: Size, number: Int, choice: Size, slip: Slip)
+pub type BadParts =
+  | no_couplets
+  | states_and_scale(character: Text)
+  | bad_unit(character: Text, unit: Text)
+  | bad_choice(couplet: Size, number: Int, choice: Size, slip: Slip)
 
 // What's wrong with a choice.
 pub type Slip =
@@ -60,12 +87,17 @@ pub type Slip =
   | no_such_taxon(position: Int)
   | no_such_character(position: Int)
   | no_such_state(character: Text, position: Int)
-  | no_states(character: Text)
+  | no_states(character: Text)  // The condition has no amounts either.
+  | wrong_scale(character: Text)
+  | several_amounts(character: Text)
 
 pub BadParts is Shown {
   fn text(self) -> Text {
     match self {
       :no_couplets => "the key has no couplets"
+      :states_and_scale(character) =>
+        "'{character}' is a measure or a count, so it can't have states"
+      :bad_unit(character, unit) => "the unit '{unit}' of '{character}' isn't one word of letters"
       :bad_choice(_, number, choice, slip) =>
         "choice {choice + 1} of couplet {number} {describe(slip)}"
     }
@@ -81,6 +113,8 @@ fn describe(slip: Slip) -> Text {
     :no_such_state(character, at) =>
       "asks for the state at position {at}, which '{character}' doesn't have"
     :no_states(character) => "asks for no state of '{character}'"
+    :wrong_scale(character) => "asks for an amount that isn't on the scale of '{character}'"
+    :several_amounts(character) => "asks for several amounts of '{character}', which is a measure"
   }
 }
 
@@ -106,6 +140,18 @@ spec fn has_slip(
       characters.get(condition.character) is some(character)
         and character.name == name
         and condition.states.size == 0
+        and condition.amounts.size == 0
+    }
+    :wrong_scale(name) => any condition in choice.conditions {
+      characters.get(condition.character) is some(character)
+        and character.name == name
+        and any amount in condition.amounts { character.scale != amount.scale }
+    }
+    :several_amounts(name) => any condition in choice.conditions {
+      characters.get(condition.character) is some(character)
+        and character.name == name
+        and character.scale is some(:measure(_))
+        and condition.amounts.size > 1
     }
   }
 }
@@ -124,6 +170,18 @@ pub fn Draft.new(
 
   // Parts are only refused for a mistake that's really there.
   claim if fails :no_couplets { (old couplets).size == 0 }
+  claim if fails :states_and_scale(name) {
+    any character in old characters {
+      character.name == name and character.scale is not none and character.states.size > 0
+    }
+  }
+
+  claim if fails :bad_unit(name, unit) {
+    not is_unit(unit) and any character in old characters {
+      character.name == name and character.scale is some(:measure(own)) and own == unit
+    }
+  }
+
   claim if fails :bad_choice(at, number, nth, slip) {
     (old couplets).get(at) is some(couplet)
       and couplet.number == number
@@ -132,6 +190,12 @@ pub fn Draft.new(
   }
 
   if couplets.is_empty() { fail :no_couplets }
+  for character in characters {
+    scale = character.scale else continue
+    if not character.states.is_empty() { fail :states_and_scale(character.name) }
+    if scale is :measure(unit) and not is_unit(unit) { fail :bad_unit(character.name, unit) }
+  }
+
   for at, couplet in couplets {
     for nth, choice in couplet.choices {
       if find_slip(characters, couplets.size, taxa.size, choice) is some(slip) {
@@ -152,9 +216,20 @@ fn find_slip(
   for condition in choice.conditions {
     character =
       characters.get(condition.character) else return :no_such_character(condition.character)
-    if condition.states.is_empty() { return :no_states(character.name) }
+    if condition.states.is_empty() and condition.amounts.is_empty() {
+      return :no_states(character.name)
+    }
+
     for state in condition.states {
       if not (0 <= state < character.states.size) { return :no_such_state(character.name, state) }
+    }
+
+    if condition.amounts.any(amount => character.scale != amount.scale) {
+      return :wrong_scale(character.name)
+    }
+
+    if character.scale is some(:measure(_)) and condition.amounts.size > 1 {
+      return :several_amounts(character.name)
     }
   }
 

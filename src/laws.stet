@@ -8,7 +8,7 @@ import ./draft { Character, Couplet, Draft }
 import ./key { Key }
 import ./names { is_among }
 import ./routes
-import ./specimen { Specimen, describes }
+import ./specimen { Specimen, includes }
 
 // Whatever parts a key is built from, the caller gets it or an error, and never a crash.
 pub fn any_parts_are_safe(characters: [Character], couplets: [Couplet], taxa: [Text]) {
@@ -34,6 +34,29 @@ pub fn more_states_keep_candidates(
   keeps_candidates(sure, unsure)
 }
 
+// So does widening an amount, however the two are written.
+pub fn wider_amounts_keep_candidates(
+  start: Specimen,
+  character: Str,
+  narrow: [Text],
+  wide: [Text],
+) -> Bool {
+  proved require every declared in start.key.draft.characters {
+    every value: Int {
+      if names.same(declared.name, character) and includes(declared, narrow, value) {
+        includes(declared, wide, value)
+      }
+    }
+  }
+
+  claim if succeeds { result }
+
+  var sure = copy start, unsure = copy start
+  sure.observe(character, narrow)
+  unsure.observe(character, wide)
+  keeps_candidates(sure, unsure)
+}
+
 pub fn forgetting_keeps_candidates(sure: Specimen, character: Str) -> Bool {
   claim if succeeds { result }
 
@@ -53,13 +76,11 @@ fn keeps_candidates(sure: Specimen, unsure: Specimen) -> Bool {
 
 pub data Observation { character: Text, states: List<Text> }
 
-// Whether the states that were typed include the one that the specimen really has.
-pub spec fn is_true_of(draft: Draft, actual: [Size], typed: Observation) -> Bool {
+// Whether the states or amounts that were typed include the value that the specimen really has.
+pub spec fn is_true_of(draft: Draft, actual: [Int], typed: Observation) -> Bool {
   every position, declared in draft.characters {
     if names.same(declared.name, typed.character) {
-      position < actual.size
-        and actual[position] < declared.states.size
-        and is_among(declared.states[actual[position]], typed.states)
+      position < actual.size and includes(declared, typed.states, actual[position])
     }
   }
 }
@@ -68,7 +89,7 @@ pub spec fn is_true_of(draft: Draft, actual: [Size], typed: Observation) -> Bool
 pub fn true_taxon_is_listed(
   key: Key,
   observations: [Observation],
-  actual: [Size],
+  actual: [Int],
   taxon: Size,
   steps: Int,
 ) -> Bool {

@@ -16,6 +16,6 @@ test "each law applies to the sample key" {
   expect only_suggested_characters_help(tree, later)
 
   typed = Observation { character: "needles", states: ["Paired", "single"] }
-  scots_pine: List<Size> = [0, 1, 0, 0, 0, 0, 0]
+  scots_pine: List<Int> = [0, 1, 0, 0, 0, 0, 0]
   expect true_taxon_is_listed(key, [typed], scots_pine, 1, 2)
 }

@@ -1,6 +1,7 @@
 // Uses the library by its name, as another project does, so this can't compile if something that a
 // caller needs is private. model.tests does the same for the candidates and the suggestions.
 import keynav { BadObservation, BadParts, Character, Choice, Condition, Couplet, Defect, Draft }
+import keynav { Amount, BadAmount, Scale }
 import keynav { Flaws, Key, Lead, ParseError, Slip, Specimen }
 import random
 import ./model
@@ -92,6 +93,90 @@ test "a condition on a state that its character doesn't have is an error" {
 
 test "a condition with no states is an error" {
   expect verdict_on_choice(0, [], :taxon(1)) == "choice 2 of couplet 7 asks for no state of 'color'"
+}
+
+fn asking_for(character: Int, texts: [Text], scale: Scale) -> Condition {
+  Condition { character, amounts: texts.map(text => Amount.read(text, scale)) }
+}
+
+fn beetle_characters() -> List<Character> {
+  [
+    Character { name: "body", scale: :measure("mm") },
+    Character { name: "spots", scale: :count },
+    Character { name: "color", states: ["red"] },
+  ]
+}
+
+// A single couplet, number 7, whose second choice has this condition.
+fn beetle_couplets(take condition: Condition) -> List<Couplet> {
+  first = Choice { conditions: [asking_for(0, ["7 to 11"], :measure("mm"))], lead: :taxon(0) }
+  [Couplet { number: 7, choices: [first, Choice { conditions: [condition], lead: :taxon(1) }] }]
+}
+
+test "a caller can build a key with a measure and a count, and observe amounts" {
+  couplets = beetle_couplets(asking_for(1, ["2", "7 or more"], :count))
+  key = Key.check(Draft.new(beetle_characters(), couplets, ["Small", "Spotted"]))
+  var beetle = Specimen.new(key)
+  beetle.observe("Body", ["1.1 cm"])
+  beetle.observe("spots", ["0", "over 5"])
+  expect beetle.candidates() == ["Small", "Spotted"]
+  beetle.observe("spots", ["3-6"])
+  expect beetle.candidates() == ["Small"]
+  beetle.observe("body", ["over 11"])
+  expect beetle.candidates().is_empty() and beetle.dead_ends() == [7]
+
+  // One that's refused changes nothing.
+  expect beetle.observe("body", ["7", "5"]) fails :bad_amount("body", BadAmount {
+    written: "7,5",
+    fault: :several,
+  })
+
+  expect beetle.observe("spots", ["2", "2.5"]) fails :bad_amount("spots", BadAmount {
+    written: "2.5",
+    fault: :not_whole,
+  })
+
+  expect beetle.observe("spots", []) fails :no_states("spots")
+  expect beetle.candidates().is_empty()
+  beetle.forget("spots")
+  expect beetle.candidates() == ["Spotted"]
+}
+
+fn verdict_on_amounts(character: Int, texts: [Text], scale: Scale) -> Text {
+  condition = asking_for(character, texts, scale) catch e { return "{e}" }
+  verdict_on(beetle_characters(), beetle_couplets(condition), ["Small", "Spotted"])
+}
+
+test "a bad amount among a key's parts is an error" {
+  expect verdict_on_amounts(0, ["over 1.1 cm"], :measure("mm")) == "accepted"
+  expect verdict_on_amounts(0, ["8 to 3"], :measure("mm"))
+    == "'8 to 3' is refused: an amount has to fit some value"
+  expect verdict_on_amounts(0, ["7", "5"], :measure("mm"))
+    == "choice 2 of couplet 7 asks for several amounts of 'body', which is a measure"
+  expect verdict_on_amounts(1, [], :count) == "choice 2 of couplet 7 asks for no state of 'spots'"
+}
+
+test "an amount can't be used for a character that it wasn't read for" {
+  for at, character in beetle_characters() {
+    for scale in [Scale.count, Scale.measure("mm"), Scale.measure("cm")] {
+      if character.scale == scale { continue }
+      expect verdict_on_amounts(at, ["5"], scale)
+        == "choice 2 of couplet 7 asks for an amount that isn't on the scale of '{character.name}'"
+    }
+  }
+}
+
+test "a measure needs a word for its unit, and a measure or a count can't have states" {
+  couplets = beetle_couplets(Condition { character: 1, states: [0] })
+  var characters = beetle_characters()
+  expect verdict_on(characters, couplets, ["Small", "Spotted"])
+    == "choice 2 of couplet 7 asks for the state at position 0, which 'spots' doesn't have"
+  characters[1].states.push("many")
+  expect verdict_on(characters, couplets, ["Small", "Spotted"])
+    == "'spots' is a measure or a count, so it can't have states"
+  characters[0].scale = :measure("sq mm")
+  expect verdict_on(characters, couplets, ["Small", "Spotted"])
+    == "the unit 'sq mm' of 'body' isn't one word of letters"
 }
 
 fn outside(edit rng: random.Rng, size: Int) -> Int {

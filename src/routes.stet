@@ -3,22 +3,33 @@
 must only panic explicitly
 
 import ./draft { Choice, Condition, Draft, Lead }
+import ./spans { Span, is_in, is_in_any }
 
-// The states that each observed character may have. A character that has no entry is unknown.
-pub type Observations = Map<Int, List<Int>>
+// The values that each observed character may have. A character that has no entry is unknown.
+pub type Observations = Map<Int, List<Span>>
 
 // The positions of some couplets, in the order that they're visited.
 pub spec data Route { stops: List<Int> }
 
-pub spec fn may_have(seen: Observations, character: Int, state: Int) -> Bool {
-  if seen.get(character) is some(states) { states.has(state) } else { true }
+pub spec fn may_have(seen: Observations, character: Int, value: Int) -> Bool {
+  if seen.get(character) is some(possible) { is_in_any(value, possible) } else { true }
+}
+
+// Whether a specimen meets the condition, if its character has this value.
+pub spec fn accepts(condition: Condition, value: Int) -> Bool {
+  condition.states.has(value) or any amount in condition.amounts { is_in(value, amount.span) }
+}
+
+// Whether the condition shares a value with what has been seen.
+pub spec fn is_open(seen: Observations, condition: Condition) -> Bool {
+  any value: Int {
+    accepts(condition, value) and may_have(seen, condition.character, value)
+  }
 }
 
 // Whether a specimen could meet each of the choice's conditions, for all that has been seen.
 pub spec fn is_allowed(seen: Observations, choice: Choice) -> Bool {
-  every condition in choice.conditions {
-    any state in condition.states { may_have(seen, condition.character, state) }
-  }
+  every condition in choice.conditions { is_open(seen, condition) }
 }
 
 pub spec fn leads_on(draft: Draft, seen: Observations, from: Int, to: Int) -> Bool {
@@ -48,10 +59,12 @@ pub fn allows(seen: Observations, choice: Choice) -> Bool {
 }
 
 fn may_meet(seen: Observations, condition: Condition) -> Bool {
-  claim result == any state in condition.states { may_have(seen, condition.character, state) }
+  claim result == is_open(seen, condition)
 
-  possible = seen.get(condition.character) else return not condition.states.is_empty()
-  condition.states.any(state => possible.has(state))
+  possible = seen.get(condition.character)
+    else return not (condition.states.is_empty() and condition.amounts.is_empty())
+  condition.states.any(state => possible.any(span => span.has(state)))
+    or condition.amounts.any(amount => possible.any(span => span.overlaps(amount.span)))
 }
 
 // Returns a flag for each couplet, which is set if the observations allow a route to it. Each

@@ -1,6 +1,8 @@
 import ./sketches { draft_of_links }
 
-fn form_is(take states: List<Int>) -> Observations { Map.of_pairs([(0, states)]) }
+fn form_is(states: [Size]) -> Observations {
+  Map.of_pairs([(0, states.map(state => Span.of_state(state)))])
+}
 
 test "only the choices that the observations allow are followed" {
   draft = draft_of_links([[1, 2, 3], [], [], []])

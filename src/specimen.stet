@@ -2,25 +2,30 @@
 
 must only panic explicitly
 
+import ./amounts { Amount, BadAmount }
 import ./candidates { is_candidate }
 import ./draft { Character, Draft }
 import ./key { Key }
 import ./names { is_among }
 import ./routes { Observations, is_allowed, is_reachable, may_have }
+import ./spans { Span }
 
 // It holds its key, so that its observations can't be read against another's characters.
 pub type Specimen { pub readonly key: read Key, pub readonly seen: Observations }
-  // Each observation leaves open some states of a character that the key has.
-  claim every position, states in @seen {
+  // Each observation leaves open some values of a character that the key has.
+  claim every position, possible in @seen {
     0 <= position < @key.draft.characters.size
-      and states.size > 0
-      and every state in states { 0 <= state < @key.draft.characters[position].states.size }
+      and possible.size > 0
+      and if @key.draft.characters[position].scale is none {
+        every span in possible { span.last < @key.draft.characters[position].states.size }
+      }
   }
 
 pub type BadObservation =
   | no_such_character(name: Text)
   | no_such_state(character: Text, state: Text, known: List<Text>)
   | no_states(character: Text)
+  | bad_amount(character: Text, amount: BadAmount)
 
 pub BadObservation is Shown {
   fn text(self) -> Text {
@@ -29,6 +34,7 @@ pub BadObservation is Shown {
       :no_such_state(character, state, known) =>
         "'{state}' isn't a state of '{character}', which may be {known.join(", ")}"
       :no_states(character) => "'{character}' needs at least one state"
+      :bad_amount(character, amount) => "for '{character}', {amount}"
     }
   }
 }
@@ -40,27 +46,43 @@ pub fn Specimen.new(key: Key) -> Specimen {
   Specimen { key, seen: Map() }
 }
 
-// Whether the typed names are this character's, and one or more of its states'.
+// Whether what was typed is this character's name, and one or more of its states or amounts. A
+// measure takes just one.
 pub spec fn describes(declared: Character, character: Str, states: [Text]) -> Bool {
   names.same(declared.name, character)
     and states.size > 0
-    and every state in states { is_among(state, declared.states) }
+    and if declared.scale is some(scale) {
+      (scale is :count or states.size == 1)
+        and every text in states { Amount.read(text, scale) succeeds }
+    } else {
+      every state in states { is_among(state, declared.states) }
+    }
+}
+
+// Whether one of the states or amounts that were typed has this value.
+pub spec fn includes(declared: Character, states: [Text], value: Int) -> Bool {
+  if declared.scale is some(scale) {
+    any text in states { amounts.covers(text, scale, value) }
+  } else {
+    0 <= value < declared.states.size and is_among(declared.states[value], states)
+  }
 }
 
 // Records that the character has one of these states. Give one if it's known, and a few if it's
-// uncertain. This replaces what was observed of that character before.
+// uncertain. For a measure or a count, give amounts such as "3 to 8" in their place. This replaces
+// what was observed of that character before.
 pub fn Specimen.observe(edit self, character: Str, states: [Text]) fails BadObservation {
   spec characters = (old @key).draft.characters
   claim succeeds == any declared in characters { describes(declared, character, states) }
   claim if fails { identical(self, old self) }
   claim identical(@key, old @key)
 
-  // Just the named states of the named character are left open, and the others are left alone.
+  // Just the given values of the named character are left open, and the others are left alone.
   claim if succeeds {
     every position, declared in characters {
       if names.same(declared.name, character) {
-        @seen.has(position) and every state, name in declared.states {
-          may_have(@seen, position, state) == is_among(name, states)
+        @seen.has(position) and every value: Int {
+          may_have(@seen, position, value) == includes(declared, states, value)
         }
       } else {
         @seen.get(position) == (old @seen).get(position)
@@ -71,10 +93,20 @@ pub fn Specimen.observe(edit self, character: Str, states: [Text]) fails BadObse
   position = @find_character(character)
   declared = @key.draft.characters[position]
   if states.is_empty() { fail :no_states(declared.name) }
-  @seen[position] = states.map(state => {
+  @seen[position] = read_values(declared, states)
+}
+
+fn read_values(declared: Character, states: [Text]) -> List<Span> fails BadObservation {
+  if declared.scale is some(scale) {
+    given = amounts.read_all(states, scale) catch e { fail :bad_amount(declared.name, e) }
+    return given.map(amount => amount.span)
+  }
+
+  states.map(state => {
     wanted = names.identity(state)
-    declared.states.find_where(known => names.identity(known) == wanted)
+    at = declared.states.find_where(known => names.identity(known) == wanted)
       else fail BadObservation.no_such_state(declared.name, state, copy declared.states)
+    Span.of_state(at)
   })
 }
 

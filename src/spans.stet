@@ -1,0 +1,22 @@
+// Runs of a character's values. The value of a state is its position, and amounts.stet gives the
+// values of measures and counts.
+
+must only panic explicitly
+
+// The last value, where an amount with no upper end stops. Any other amount stops before it.
+pub const endless = 2_000_000_000_000_000_000
+
+// An unbroken run of values, which includes both ends.
+pub data Span { first: Int, last: Int } where 0 <= first <= last <= endless
+
+pub fn Span.of_state(state: Size) -> Span { Span { first: state, last: state } }
+
+pub fn Span.has(self, value: Int) -> Bool { @first <= value <= @last }
+
+pub fn Span.overlaps(self, other: Span) -> Bool { @first <= other.last and other.first <= @last }
+
+pub spec fn is_in(value: Int, span: Span) -> Bool { span.first <= value <= span.last }
+
+pub spec fn is_in_any(value: Int, spans: [Span]) -> Bool {
+  any span in spans { is_in(value, span) }
+}
