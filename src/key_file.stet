@@ -2,12 +2,14 @@
 //
 //     character leaves: needles, broad
 //     character margin: lobed, toothed, smooth
+//     measure leaf length: cm
 //
 //     1. leaves = needles -> Scots pine
 //        leaves = broad -> 2
 //     2. margin = lobed -> Oak
-//        margin = toothed, smooth -> Beech
+//        margin = toothed, smooth; leaf length = 4 to 9 -> Beech
 import unicode
+import ./amounts { BadAmount }
 import ./draft { Character, Choice, Condition, Couplet, Draft, Lead }
 import ./names { is_number }
 
@@ -53,7 +55,7 @@ pub fn parse(text: Str) -> Draft fails ParseError {
   var couplets = List<Couplet>()
   for outline in outlines { couplets.push(reader.read_couplet(outline)) }
   Draft.new(take reader.characters, couplets, take reader.taxa) catch _ {
-    panic("each position was looked up as it was read")
+    panic("each part was checked as it was read")
   }
 }
 
@@ -82,20 +84,25 @@ fn Reader.read_line(edit self, line: Int, text: Str) {
     @start_couplet(line, read_number(line, digits))
     if not first_choice.is_empty() { @add_choice(line, first_choice) }
   } else if text.strip_prefix("character ") is some(declaration) and not text.contains("->") {
-    @declare(line, declaration)
+    @declare_states(line, declaration)
+  } else if text.strip_prefix("measure ") is some(declaration) and not is_like_a_choice(text) {
+    @declare_measure(line, declaration)
+  } else if text.strip_prefix("count ") is some(name) and not is_like_a_choice(text) {
+    @reserve_name(line, name)
+    @characters.push(Character { name, scale: :count })
   } else {
     @add_choice(line, text)
   }
 }
 
-fn Reader.declare(edit self, line: Int, declaration: Str) {
-  (before, some(list)) =
-    declaration.cut(':') else fail error_at(line, "expected 'character NAME: STATE, STATE'")
-  name = names.tidy(before)
+// A choice may begin with a character that's called "count", and may have lost its arrow.
+fn is_like_a_choice(text: Str) -> Bool { text.contains("->") or text.has('=') }
 
+// Gives the name to the next character that's added.
+fn Reader.reserve_name(edit self, line: Int, name: Str) {
   // A choice that began with such a name would be read as a comment, or as a new couplet.
   is_misread = name.starts_with("#") or cut_couplet_number(name) is not none
-  if name.is_empty() or name.has('=') or name.has(';') or is_misread {
+  if name.is_empty() or name.has(':') or name.has('=') or name.has(';') or is_misread {
     fail error_at(line, "'{name}' can't be the name of a character")
   }
 
@@ -103,7 +110,29 @@ fn Reader.declare(edit self, line: Int, declaration: Str) {
   if @character_positions.get_or_insert(names.identity(name), character) != character {
     fail error_at(line, "the character '{name}' is declared twice")
   }
+}
 
+fn Reader.declare_measure(edit self, line: Int, declaration: Str) {
+  (before, some(after)) =
+    declaration.cut(':') else fail error_at(line, "expected 'measure NAME: UNIT'")
+  name = names.tidy(before)
+  @reserve_name(line, name)
+
+  unit = names.tidy(after)
+  if not amounts.is_unit(unit) {
+    fail error_at(line, "'{unit}' can't be a unit, which is one word of letters")
+  }
+
+  @characters.push(Character { name, scale: :measure(unit) })
+}
+
+fn Reader.declare_states(edit self, line: Int, declaration: Str) {
+  (before, some(list)) =
+    declaration.cut(':') else fail error_at(line, "expected 'character NAME: STATE, STATE'")
+  name = names.tidy(before)
+  @reserve_name(line, name)
+
+  character = @characters.size
   states = names.split_list(list)
   for position, state in states {
     if state.is_empty() or state == "?" or state.has(';') {
@@ -157,6 +186,15 @@ fn Reader.read_conditions(self, line: Int, text: Str) -> List<Condition> {
     // "color = red; color = blue" would fit no specimen, and was probably meant as either.
     if not asked.add(character) {
       fail error_at(line, "'{name}' is in this choice twice; put commas between its states")
+    }
+
+    if @characters[character].scale is some(scale) {
+      given = amounts.read_all(names.split_list(list), scale) catch e {
+        fail error_at(line, "{BadAmount { written: list.trim(), fault: e.fault }}")
+      }
+
+      conditions.push(Condition { character, amounts: given })
+      continue
     }
 
     states = names.split_list(list).map(state => {

@@ -1,3 +1,5 @@
+import ./amounts { Amount }
+
 const declarations = "character color: red, blue\ncharacter size: small, large\n"
 
 fn error_in(text: Str) -> Text {
@@ -59,6 +61,13 @@ test error_in {
   "character a: x, ?"              => "line 1: '?' can't be the name of a state"
   "character a: x; y"              => "line 1: 'x; y' can't be the name of a state"
   "character a: x, X"              => "line 1: the state 'X' is declared twice"
+  "measure leaf cm"                => "line 1: expected 'measure NAME: UNIT'"
+  "measure leaf:"                  => "line 1: '' can't be a unit, which is one word of letters"
+  "measure leaf: sq cm"            => "line 1: 'sq cm' can't be a unit, which is one word of letters"
+  "measure #1: cm"                 => "line 1: '#1' can't be the name of a character"
+  "count legs: pairs"              => "line 1: 'legs: pairs' can't be the name of a character"
+  "count a\nmeasure A: cm"         => "line 2: the character 'A' is declared twice"
+  "character a: x\ncount A"        => "line 2: the character 'A' is declared twice"
   "a = x -> Jay"                   => "line 1: this choice isn't in a couplet, which begins as in '1. '"
   "1.\n\n01."                      => "line 3: there's already a couplet 1"
   "\n1. a = x -> Jay"              => "line 2: couplet 1 needs two or more choices"
@@ -133,4 +142,41 @@ test "a taxon with a digit or a # anywhere in it is refused, unless all of it is
 test "a number in words or as a symbol is read as part of a taxon" {
   lead = each("go to two", "go to II", "go to \u{2461}", "Oak\u{b2}")
   expect parse("{declarations}1. color = red -> {lead}\ncolor = blue -> Jay").taxa[0] == lead
+}
+
+test "measures and counts are declared anywhere, and their amounts go where states would" {
+  draft = parse("""
+    measure leaf  length : cm
+    1. Leaf Length = 30-80 mm; stamens = 2, 4 or more -> Grey willow
+       stamens=3->Almond willow
+    count stamens
+    """)
+  expect draft.characters == [
+    Character { name: "leaf length", scale: :measure("cm") },
+    Character { name: "stamens", scale: :count },
+  ]
+  expect draft.couplets[0].choices[0].conditions == [
+    Condition { character: 0, amounts: [Amount.read("3 to 8", :measure("cm"))] },
+    Condition { character: 1, amounts: [Amount.read("2", :count), Amount.read("over 3", :count)] },
+  ]
+}
+
+fn error_in_amounts(conditions: Str) -> Text {
+  error_in("measure body: mm\ncount legs\n1. {conditions} -> Mite\nlegs = 6 -> Flea")
+}
+
+test error_in_amounts {
+  "body = 7, 5"   => "line 3: '7, 5' is refused: a measure takes just one amount, and its decimals follow a point"
+  "body = 8 TO 3" => "line 3: '8 TO 3' is refused: an amount has to fit some value"
+  "legs = 6,8.0"  => "line 3: '6,8.0' is refused: a count has no decimal point"
+  "legs = ?"      => "line 3: '?' is refused: an amount is written like 5, 3 to 8, under 3, over 8 or 8 or more"
+  "legs = 6,"     => "line 3: '6,' is refused: an amount is written like 5, 3 to 8, under 3, over 8 or 8 or more"
+}
+
+test "a character with states can still be called count or measure" {
+  name = each("count", "count of legs", "measure", "measure up")
+  start = "character {name}: 6, 8\n1. {name} = 6 -> Flea\n"
+  expect parse("{start}{name} = 8 -> Mite").characters == [Character { name, states: ["6", "8"] }]
+  expect error_in("{start}{name} = 8 > Mite")
+    == "line 3: expected a choice, as in 'CHARACTER = STATE -> COUPLET OR TAXON'"
 }

@@ -1,7 +1,7 @@
 // The keynav command. It reads the files and prints, and leaves the rest to the library.
 import cli
 import io
-import keynav { Key, Specimen }
+import keynav { BadAmount, BadObservation, Key, Specimen }
 import printf
 import system
 import ./names
@@ -9,7 +9,7 @@ import ./names
 // Checks identification keys, and identifies specimens with them.
 type Command =
   | check(key: cli.File)  // look for mistakes, loops and stranded couplets
-  // list the taxa that fit, as in leaf=oval or leaf=oval,round
+  // list the taxa that fit, as in leaf=oval, leaf=oval,round or length=3-8cm
   | identify(key: cli.File, observations: List<Text>, Identify)
 
 data Identify {
@@ -53,6 +53,12 @@ fn check(file: cli.File) {
   print("{couplets} and {taxa}. Every couplet can be reached, and no path loops.")
 }
 
+// The library only sees amounts once they've been split, so it can't quote them as they were typed.
+fn quoting(mistake: BadObservation, written: Str) -> BadObservation {
+  :bad_amount(character, amount) = mistake else return mistake
+  :bad_amount(character, BadAmount { written, fault: amount.fault })
+}
+
 fn observe_all(edit found: Specimen, observations: [Text]) {
   var observed = Set<Text>()
   for observation in observations {
@@ -65,7 +71,7 @@ fn observe_all(edit found: Specimen, observations: [Text]) {
     } else {
       found.observe(character, states)
     }) catch e {
-      fail bad_request("{e}")
+      fail bad_request("{quoting(e, list.trim())}")
     }
 
     // To keep only the last would drop the taxa that fit the first, when either may be meant.

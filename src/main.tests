@@ -4,12 +4,14 @@ import server/scenarios { CommandResult, run_command, start_command, write_file 
 import ./model { ModelKey, States, number_of }
 
 const trees: [u8] = embed "../examples/trees.key"
+const willows: [u8] = embed "../examples/willows.key"
 const flawed: [u8] = embed "../examples/flawed.key"
 
 fn with_tool(scene: fn()) {
   scenarios.run(main, autostart: false, () => {
     write_file("trees.key", trees)
     write_file("flawed.key", flawed)
+    write_file("willows.key", willows)
     scene()
   })
 }
@@ -395,6 +397,53 @@ test "a mistaken observation is refused" with scenarios {
   mistake = each(Mistake.all)
   with_tool(() => {
     expect run_command("identify trees.key {mistake.observations}") == failure(2, [mistake.message])
+  })
+}
+
+test "a reading keeps each taxon whose range it's in, in whichever unit" with scenarios {
+  with_tool(() => {
+    expect run_command("identify willows.key 'leaf length=80mm' stamens=2 underside=hairy")
+      == printed([
+        "Candidates (2 of 6):",
+        "  Grey willow",
+        "  Goat willow",
+        "No further observation can tell these apart.",
+      ])
+    write_file(
+      "k",
+      "measure body: mm\n1. body = 7 to 11 -> Lesser beetle\n   body = over 11 -> Greater beetle\n",
+    )
+    expect run_command("identify k 'body=1.1 cm'")
+      == printed(["Candidates (1 of 2):", "  Lesser beetle"])
+    expect run_command("identify k -s 0 body=?")
+      == printed(["Candidates (2 of 2):", "  Lesser beetle", "  Greater beetle"])
+  })
+}
+
+test "a value between a couplet's ranges is a dead end" with scenarios {
+  with_tool(() => {
+    expect run_command(
+      "identify willows.key 'leaf length=over 8 to under 9' stamens=2 underside=bare"
+    ) == failure(3, ["no taxon fits", "no choice fits at couplet 3"])
+  })
+}
+
+test "a bad amount is quoted as it was written, in an observation or a key" with scenarios {
+  with_tool(() => {
+    just_one = "is refused: a measure takes just one amount, and its decimals follow a point"
+    for written in ["7,5", "7 ,  5"] {
+      expect run_command("identify willows.key 'leaf length={written}'")
+        == failure(2, ["for 'leaf length', '{written}' {just_one}"])
+    }
+
+    expect run_command("identify willows.key 'stamens=2, 3 CM'")
+      == failure(2, ["for 'stamens', '2, 3 CM' is refused: a count has no unit"])
+    write_file(
+      "k",
+      "count petals\n1. petals = 3, 6 -> Lily\n   petals = over 4 to under 5 -> Rose\n",
+    )
+    expect run_command("check k")
+      == failure(1, ["k: line 3: 'over 4 to under 5' is refused: an amount has to fit some value"])
   })
 }
 
