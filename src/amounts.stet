@@ -152,3 +152,38 @@ fn value_of(number: Int, scale: Scale) -> Int {
 fn without_last_zeros(digits: Str) -> Str {
   unicode.split_suffix_where(digits, char => char == '0').0
 }
+
+// Writes a band in the scale's own unit, in the shortest form that has its values.
+pub fn write(band: Span, scale: Scale) -> Text {
+  claim Amount.read(result, scale) returns amount and amount.span == band
+
+  text = if scale is :count { write_count(band) } else { write_measure(band) }
+
+  // A suggestion's promise rests on this, and it costs little beside running the key.
+  read_back = Amount.read(text, scale) catch _ { panic("a band can be observed") }
+  if read_back.span != band { panic("a band reads back as itself") }
+  text
+}
+
+fn write_count(band: Span) -> Text {
+  if band.last == endless { return "{band.first} or more" }
+  if band.first == band.last { "{band.first}" } else { "{band.first} to {band.last}" }
+}
+
+fn write_measure(band: Span) -> Text {
+  is_over = band.first % 2 == 1
+  is_under = band.last % 2 == 1
+  low = "{if is_over { "over " } else { "" }}{write_billionths(band.first / 2)}"
+  high = "{if is_under { "under " } else { "" }}{write_billionths((band.last + 1) / 2)}"
+  if band.last == endless {
+    return if is_over { low } else { "{low} or more" }
+  }
+
+  if low == high or (band.first == 0 and is_under) { high } else { "{low} to {high}" }
+}
+
+fn write_billionths(number: Int) -> Text {
+  one = 10.pow(decimal_places)
+  fraction = (number % one).zero_pad(decimal_places)
+  if number % one == 0 { "{number / one}" } else { "{number / one}.{without_last_zeros(fraction)}" }
+}

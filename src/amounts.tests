@@ -132,3 +132,39 @@ test "a length is read the same in each unit, or refused in each" (digits: u64, 
 test "any text at all is read or refused" (text: Text, scale: Scale) {
   expect not reading(text, scale).is_empty() and not reading("1{text}", scale).is_empty()
 }
+
+fn rewritten_in_cm(text: Str) -> Text { write(in_cm(text), :measure("cm")) }
+fn recounted(text: Str) -> Text { write(counted(text), :count) }
+
+test rewritten_in_cm {
+  "5 to 5"            => "5"
+  "0"                 => "0"
+  "0-3"               => "0 to 3"
+  "0 to under 3"      => "under 3"
+  "over 0 to under 3" => "over 0 to under 3"
+  "5.0-700 mm"        => "0.5 to 70"
+  "over 0.000001 mm"  => "over 0.0000001"
+  "1 m or more"       => "100 or more"
+  "3 to under 10.050" => "3 to under 10.05"
+}
+
+test recounted {
+  "under 1"           => "0"
+  "under 3"           => "0 to 2"
+  "over 3 to under 5" => "4"
+  "over 12"           => "13 or more"
+}
+
+// A band begins where an amount does or just after one ends, and write panics if it can't be read.
+test "any band can be written and read back, even at the limits" (one: u64, other: u64) {
+  for scale in [Scale.count, Scale.measure("m")] {
+    limit = value_of(largest_number, scale)
+    edges: List<Int> =
+      [0, 1, 2, limit - 2, limit - 1, limit] + [one, other].map(drawn => Int(drawn % u64(limit)))
+    for first in edges {
+      for last in edges.map(edge => edge - 1).filter(last => last >= first) + [endless] {
+        expect Amount.read(write(span(first, last), scale), scale).span == span(first, last)
+      }
+    }
+  }
+}
