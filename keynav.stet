@@ -51,5 +51,5 @@ pub type Suggestion = advice.Suggestion
 pub type Outcome = advice.Outcome
 
 // Returns the uncertain characters that the specimen's open routes ask about, with the best to look
-// at first. This runs the key once for each of their possible states.
+// at first. This runs the key once for each of their possible states or bands.
 pub fn suggestions(found: Specimen) -> List<Suggestion> { advice.suggestions(found) }

@@ -1,52 +1,90 @@
 // Works out which observation would narrow the candidates most, by trying each one.
 
+import ./amounts { Amount }
+import ./bands
 import ./candidates
-import ./draft { Choice, Draft }
-import ./routes { Observations, is_allowed, is_reachable, may_have }
-import ./spans { Span }
+import ./draft { Character, Choice, Condition, Draft }
+import ./routes { Observations, accepts, is_allowed, is_reachable, may_have }
+import ./spans { Span, endless, is_in, is_in_any }
 import ./specimen { Specimen }
 
-// How many candidates would be left, if a character were found to have this state.
+// How many candidates would be left, if a character were found to have this state. For a measure or
+// a count, the state is a band such as "3 to 8", which can be observed just as it's written.
 pub data Outcome { state: Text, candidates_left: Size }
 
 pub data Suggestion {
   character: Text,
-  outcomes: List<Outcome>,  // One for each state that's still possible.
+  outcomes: List<Outcome>,  // One for each state or band that's still possible.
   can_narrow: Bool,         // If not, the character may still help together with others.
+  unit: Text? = none,       // The unit of a measure's bands.
 }
 
-// Whether `after` says that the character has this state, and otherwise just what `before` does.
+// What a character may turn out to have: one of its states, or one of its bands.
+type Finding { name: Text, values: Span }
+
+// Whether `after` says that the character has one or more of these values and no other, and
+// otherwise just what `before` does.
 pub spec fn is_narrowed(
   after: Observations,
   before: Observations,
   character: Size,
-  state: Size,
+  values: Span,
 ) -> Bool {
-  every other: Int {
-    every its_state: Int {
-      may_have(after, other, its_state)
-        == if other == character { its_state == state } else { may_have(before, other, its_state) }
+  (any value: Int { may_have(after, character, value) }) and every other: Int {
+    every value: Int {
+      if other == character {
+        if may_have(after, other, value) { is_in(value, values) }
+      } else {
+        may_have(after, other, value) == may_have(before, other, value)
+      }
     }
   }
 }
 
-// Whether finding that the character has this state would leave this many candidates.
+// Whether finding that the character has these values, or any of them, would leave this many
+// candidates.
 pub spec fn would_leave(
   draft: Draft,
   seen: Observations,
   character: Size,
-  state: Size,
+  values: Span,
   count: Int,
 ) -> Bool {
   opaque
   every after: Observations {
-    if is_narrowed(after, seen, character, state) {
+    if is_narrowed(after, seen, character, values) {
       candidates.positions(draft, after).size == count
     }
   }
 }
 
-// Whether the suggestion is about this character, and gives the right count for each open state.
+// Whether the name is that of a state or an amount of the character, with just these values.
+pub spec fn stands_for(declared: Character, name: Text, values: Span) -> Bool {
+  opaque
+  if declared.scale is some(scale) {
+    Amount.read(name, scale) returns amount and amount.span == values
+  } else {
+    values.first == values.last
+      and values.first < declared.states.size
+      and declared.states[values.first] == name
+  }
+}
+
+// Whether the character has such a value, and the observations haven't ruled it out.
+pub spec fn is_possible(draft: Draft, seen: Observations, character: Size, value: Int) -> Bool {
+  draft.characters.get(character) is some(declared)
+    and 0 <= value <= endless
+    and (declared.scale is not none or value < declared.states.size)
+    and may_have(seen, character, value)
+}
+
+pub spec fn are_possible(draft: Draft, seen: Observations, character: Size, values: Span) -> Bool {
+  every value: Int {
+    if is_in(value, values) { is_possible(draft, seen, character, value) }
+  }
+}
+
+// Whether the suggestion is about this character, and gives the right count for each open value.
 pub spec fn is_right(
   draft: Draft,
   seen: Observations,
@@ -56,15 +94,19 @@ pub spec fn is_right(
   character < draft.characters.size
     and suggestion.character == draft.characters[character].name
     and (every outcome in suggestion.outcomes {
-      any state in 0..draft.characters[character].states.size {
-        draft.characters[character].states[state] == outcome.state
-          and may_have(seen, character, state)
-          and would_leave(draft, seen, character, state, outcome.candidates_left)
+      any values: Span {
+        stands_for(draft.characters[character], outcome.state, values)
+          and are_possible(draft, seen, character, values)
+          and would_leave(draft, seen, character, values, outcome.candidates_left)
       }
     })
-    and (every state, name in draft.characters[character].states {
-      if may_have(seen, character, state) {
-        any outcome in suggestion.outcomes { outcome.state == name }
+    and (every value: Int {
+      if is_possible(draft, seen, character, value) {
+        any outcome in suggestion.outcomes {
+          any values: Span {
+            stands_for(draft.characters[character], outcome.state, values) and is_in(value, values)
+          }
+        }
       }
     })
     and suggestion.can_narrow == any outcome in suggestion.outcomes {
@@ -88,11 +130,47 @@ pub spec fn is_asked(draft: Draft, seen: Observations, character: Int) -> Bool {
   }
 }
 
-// Whether two or more of the character's states are still open.
+// Whether the condition is part of a choice that the specimen may still get to and take.
+pub spec fn is_pending(draft: Draft, seen: Observations, condition: Condition) -> Bool {
+  opaque
+  any at in 0..draft.couplets.size {
+    is_reachable(draft, seen, at) and any choice in draft.couplets[at].choices {
+      is_allowed(seen, choice) and choice.conditions.has(condition)
+    }
+  }
+}
+
+// Whether two values of the character fit the same choices, of those that are still open.
+pub spec fn are_alike(
+  draft: Draft,
+  seen: Observations,
+  character: Size,
+  one: Int,
+  other: Int,
+) -> Bool {
+  every condition: Condition {
+    if is_pending(draft, seen, condition) and condition.character == character {
+      accepts(condition, one) == accepts(condition, other)
+    }
+  }
+}
+
+// Whether all of these values are possible, and no open choice tells any two of them apart.
+spec fn is_uniform(draft: Draft, seen: Observations, character: Size, values: Span) -> Bool {
+  are_possible(draft, seen, character, values) and every value: Int {
+    if is_in(value, values) { are_alike(draft, seen, character, values.first, value) }
+  }
+}
+
+// Whether two of the character's states are still open, or two values that aren't alike.
 pub spec fn is_uncertain(draft: Draft, seen: Observations, character: Size) -> Bool {
-  character < draft.characters.size and any one in 0..draft.characters[character].states.size {
-    any other in 0..one {
-      may_have(seen, character, one) and may_have(seen, character, other)
+  any one: Int {
+    any other: Int {
+      is_possible(draft, seen, character, one)
+        and is_possible(draft, seen, character, other)
+        and one != other
+        and (draft.characters[character].scale is none
+          or not are_alike(draft, seen, character, one, other))
     }
   }
 }
@@ -109,7 +187,7 @@ pub spec fn is_no_worse(one: Suggestion, other: Suggestion) -> Bool {
 // can change the answer. The best comes first: it leaves the fewest candidates at worst, and then
 // on average. Ties are in the order that the key declares them.
 //
-// This runs the key once for each possible state of each of those characters.
+// This runs the key once for each possible state or band of each of those characters.
 pub fn suggestions(found: Specimen) -> List<Suggestion> {
   claim every suggestion in result {
     any character in 0..found.key.draft.characters.size {
@@ -138,12 +216,15 @@ pub fn suggestions(found: Specimen) -> List<Suggestion> {
       }
     }
 
-    states = possible_states(draft, found.seen, position)
-    if not is_open or states.size < 2 { continue }
+    if not is_open { continue }
+    findings = possible_findings(draft, found.seen, position)
+    if findings.size < 2 { continue }
 
-    outcomes = try_states(draft, found.seen, position, states)
+    declared = draft.characters[position]
+    outcomes = try_findings(draft, found.seen, position, findings)
     can_narrow = outcomes.any(outcome => outcome.candidates_left < candidates_now)
-    suggestion = Suggestion { character: draft.characters[position].name, outcomes, can_narrow }
+    unit: Text? = if declared.scale is some(:measure(own)) { own } else { none }
+    suggestion = Suggestion { character: declared.name, outcomes, can_narrow, unit }
     prove is_right(draft, found.seen, position, suggestion)
     all.push(suggestion)
   }
@@ -163,26 +244,30 @@ fn rank(edit all: List<Suggestion>) {
   all.sort_by_int(suggestion => suggestion.worst())
 }
 
-fn try_states(draft: Draft, seen: Observations, character: Size, states: [Size]) -> List<Outcome> {
-  proved require character < draft.characters.size
-  proved require every state in states { state < draft.characters[character].states.size }
-  claim result.size == states.size and every at, outcome in result {
-    outcome.state == draft.characters[character].states[states[at]]
-      and would_leave(draft, seen, character, states[at], outcome.candidates_left)
+fn try_findings(
+  draft: Draft,
+  seen: Observations,
+  character: Size,
+  findings: [Finding],
+) -> List<Outcome> {
+  proved require every finding in findings { is_uniform(draft, seen, character, finding.values) }
+  claim result.size == findings.size and every at, outcome in result {
+    outcome.state == findings[at].name
+      and would_leave(draft, seen, character, findings[at].values, outcome.candidates_left)
   }
 
   var trial = copy seen, outcomes = List<Outcome>()
-  for done, state in states {
+  for done, finding in findings {
     invariant every other: Int { other == character or trial.get(other) == seen.get(other) }
     invariant outcomes.size == done and every at, outcome in outcomes {
-      outcome.state == draft.characters[character].states[states[at]]
-        and would_leave(draft, seen, character, states[at], outcome.candidates_left)
+      outcome.state == findings[at].name
+        and would_leave(draft, seen, character, findings[at].values, outcome.candidates_left)
     }
 
-    trial[character] = [Span.of_state(state)]
+    trial[character] = [finding.values]
     candidates_left = count_candidates(draft, trial)
-    proof one_trial_is_enough(draft, seen, trial, character, state)
-    outcomes.push(Outcome { state: draft.characters[character].states[state], candidates_left })
+    proof one_trial_is_enough(draft, seen, trial, character, finding.values)
+    outcomes.push(Outcome { state: finding.name, candidates_left })
   }
 
   outcomes
@@ -193,17 +278,17 @@ proof fn one_trial_is_enough(
   seen: Observations,
   trial: Observations,
   character: Size,
-  state: Size,
+  values: Span,
 ) {
-  require is_narrowed(trial, seen, character, state)
-  claim would_leave(draft, seen, character, state, candidates.positions(draft, trial).size)
+  require is_narrowed(trial, seen, character, values), is_uniform(draft, seen, character, values)
+  claim would_leave(draft, seen, character, values, candidates.positions(draft, trial).size)
 
   prove every after: Observations {
-    if is_narrowed(after, seen, character, state) {
+    if is_narrowed(after, seen, character, values) {
       candidates.positions(draft, after) == candidates.positions(draft, trial)
     }
   } by {
-    candidates.same_doubt_same_candidates(draft, after, trial)
+    candidates.same_positions(draft, after, trial)
   }
 }
 
@@ -266,16 +351,56 @@ fn flag_characters(edit flags: [Bool], choice: Choice) {
   for condition in choice.conditions { flags[condition.character] = true }
 }
 
-fn possible_states(draft: Draft, seen: Observations, character: Size) -> List<Size> {
+fn possible_findings(draft: Draft, seen: Observations, character: Size) -> List<Finding> {
   proved require character < draft.characters.size
-  claim every state: Size {
-    result.has(state)
-      == (state < draft.characters[character].states.size and may_have(seen, character, state))
+  claim every finding in result {
+    stands_for(draft.characters[character], finding.name, finding.values)
+      and is_uniform(draft, seen, character, finding.values)
+  }
+
+  claim every value: Int {
+    if is_possible(draft, seen, character, value) {
+      any finding in result { is_in(value, finding.values) }
+    }
   }
 
   claim if is_uncertain(draft, seen, character) { result.size >= 2 }
 
-  all = List.filled_by(draft.characters[character].states.size, state => Size(state))
-  observed = seen.get(character) else return all
-  all.filter(state => observed.any(span => span.has(state)))
+  declared = draft.characters[character]
+  possible = possible_values(seen, character)
+  if declared.scale is some(scale) {
+    return bands.cut(possible, asked_amounts(draft, seen, character))
+      .map(band => Finding { name: amounts.write(band, scale), values: band })
+  }
+
+  var findings = List<Finding>()
+  for state, name in declared.states {
+    if spans.has_value(possible, state) {
+      findings.push(Finding { name, values: Span.of_state(state) })
+    }
+  }
+
+  findings
+}
+
+fn possible_values(seen: Observations, character: Size) -> List<Span> {
+  seen.get(character) else [Span { first: 0, last: endless }]
+}
+
+// Returns what each allowed choice on an open route asks of a measure or a count, if it names it.
+fn asked_amounts(draft: Draft, seen: Observations, character: Size) -> List<List<Span>> {
+  is_reached = routes.reached(draft, seen)
+  var asked = List<List<Span>>()
+  for at, couplet in draft.couplets {
+    if not is_reached[at] { continue }
+    for choice in couplet.choices {
+      for condition in choice.conditions {
+        if condition.character == character and routes.allows(seen, choice) {
+          asked.push(condition.amounts.map(amount => amount.span))
+        }
+      }
+    }
+  }
+
+  asked
 }

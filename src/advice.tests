@@ -61,3 +61,16 @@ test "characters that only narrow together are still offered" {
   bird.observe("sex", ["male"])
   expect summary(bird) == ["color 1 1"]
 }
+
+test "a measure with one band isn't offered, though its value isn't known" {
+  key = key_of("""
+    measure body: mm
+    count spots
+    1. body = under 5; spots = 0 or more -> Mite
+       body = 5 or more -> Beetle
+    """)
+  var found = Specimen.new(key)
+  expect summary(found) == ["body 1 1"] and suggestions(found)[0].unit == "mm"
+  found.observe("body", ["1 to 4"])
+  expect suggestions(found).is_empty()
+}

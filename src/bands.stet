@@ -2,11 +2,11 @@
 
 must only panic explicitly
 
-import ./spans { Span, endless, is_in, is_in_any }
+import ./spans { Span, endless, has_value, is_in, is_in_any }
 
 // Whether each choice takes both values or neither, given the spans that each one asks for.
 pub spec fn fit_alike(asked: [List<Span>], one: Int, other: Int) -> Bool {
-  every spans in asked { is_in_any(one, spans) == is_in_any(other, spans) }
+  every wanted in asked { is_in_any(one, wanted) == is_in_any(other, wanted) }
 }
 
 // Whether all of the run's values are possible, and fit the same choices.
@@ -51,11 +51,11 @@ pub fn cut(possible: [Span], asked: [List<Span>]) -> List<Span> {
     decreases endless + 1 - first
 
     var last = last_before_edge(possible, first)
-    if has(possible, first) {
-      for spans in asked { last = min(last, last_before_edge(spans, first)) }
+    if has_value(possible, first) {
+      for wanted in asked { last = min(last, last_before_edge(wanted, first)) }
       if edit bands.last() is some(band)
           and band.last + 1 == first
-          and asked.all(spans => has(spans, band.first) == has(spans, first)) {
+          and asked.all(wanted => has_value(wanted, band.first) == has_value(wanted, first)) {
         band.last = last
       } else {
         bands.push(Span { first, last })
@@ -66,12 +66,6 @@ pub fn cut(possible: [Span], asked: [List<Span>]) -> List<Span> {
   }
 
   bands
-}
-
-fn has(spans: [Span], value: Int) -> Bool {
-  claim result == is_in_any(value, spans)
-
-  spans.any(span => span.has(value))
 }
 
 // How far the values go from `first`, before any of the spans begins or ends.

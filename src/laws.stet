@@ -118,14 +118,6 @@ pub fn advice_comes_true(start: Specimen, rank: Size, nth_state: Size) -> Bool {
   var found = copy start
   found.observe(suggestion.character, [outcome.state])
   spec draft = start.key.draft
-  prove every position, declared in draft.characters {
-    every state, name in declared.states {
-      if declared.name == suggestion.character and name == outcome.state {
-        advice.is_narrowed(found.seen, start.seen, position, state)
-      }
-    }
-  }
-
   prove candidates.positions(draft, found.seen).size == outcome.candidates_left
   found.candidates().size == outcome.candidates_left
 }

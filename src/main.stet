@@ -88,7 +88,8 @@ fn print_advice(found: Specimen, candidate_count: Size, limit: Size) {
     print("Look next at (with the candidates that each state would leave):")
     for suggestion in useful.first_items(limit) {
       outcomes = suggestion.outcomes.map(outcome => "{outcome.state} ({outcome.candidates_left})")
-      print("  {suggestion.character}: {outcomes.join(", ")}")
+      unit = if suggestion.unit is some(own) { " in {own}" } else { "" }
+      print("  {suggestion.character}{unit}: {outcomes.join(", ")}")
     }
   } else if candidate_count > 1 and open.size < 2 {
     // A character that can't narrow them by itself needs another to work with.

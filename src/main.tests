@@ -420,6 +420,47 @@ test "a reading keeps each taxon whose range it's in, in whichever unit" with sc
   })
 }
 
+test "bands are suggested and ranked as states are" with scenarios {
+  with_tool(() => {
+    expect run_command("identify willows.key") == printed([
+      "Candidates (6 of 6):",
+      "  Dwarf willow",
+      "  Almond willow",
+      "  Bay willow",
+      "  Grey willow",
+      "  Goat willow",
+      "  Crack willow",
+      look_next,
+      "  stamens: 0 to 1 (1), 2 (4), 3 (2), 4 to 12 (2), 13 or more (1)",
+      "  leaf length in cm: under 3 (1), 3 to under 6 (3), 6 to 8 (4), over 8 to under 9 (3), "
+        + "9 to 12 (4), over 12 (3)",
+      "  underside: hairy (5), bare (4)",
+    ])
+  })
+}
+
+test "bands cover just what was observed, and are cut only by choices that are open"
+    with scenarios {
+  with_tool(() => {
+    expect run_command("identify willows.key 'leaf length=75.0-95 mm' stamens=2 underside=hairy")
+      == printed([
+        "Candidates (2 of 6):",
+        "  Grey willow",
+        "  Goat willow",
+        look_next,
+        "  leaf length in cm: 7.5 to 8 (2), over 8 to 9.5 (1)",
+      ])
+    expect run_command("identify willows.key 'leaf length=0.03 m' 'stamens=5,3,4,over 12'")
+      == printed([
+        "Candidates (2 of 6):",
+        "  Almond willow",
+        "  Bay willow",
+        look_next,
+        "  stamens: 3 (1), 4 to 5 (1), 13 or more (0)",
+      ])
+  })
+}
+
 test "a value between a couplet's ranges is a dead end" with scenarios {
   with_tool(() => {
     expect run_command(

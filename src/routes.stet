@@ -63,7 +63,7 @@ fn may_meet(seen: Observations, condition: Condition) -> Bool {
 
   possible = seen.get(condition.character)
     else return not (condition.states.is_empty() and condition.amounts.is_empty())
-  condition.states.any(state => possible.any(span => span.has(state)))
+  condition.states.any(state => spans.has_value(possible, state))
     or condition.amounts.any(amount => possible.any(span => span.overlaps(amount.span)))
 }
 

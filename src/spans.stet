@@ -11,12 +11,16 @@ pub data Span { first: Int, last: Int } where 0 <= first <= last <= endless
 
 pub fn Span.of_state(state: Size) -> Span { Span { first: state, last: state } }
 
-pub fn Span.has(self, value: Int) -> Bool { @first <= value <= @last }
-
 pub fn Span.overlaps(self, other: Span) -> Bool { @first <= other.last and other.first <= @last }
 
 pub spec fn is_in(value: Int, span: Span) -> Bool { span.first <= value <= span.last }
 
 pub spec fn is_in_any(value: Int, spans: [Span]) -> Bool {
   any span in spans { is_in(value, span) }
+}
+
+pub fn has_value(spans: [Span], value: Int) -> Bool {
+  claim result == is_in_any(value, spans)
+
+  spans.any(span => span.first <= value <= span.last)
 }
