@@ -112,7 +112,12 @@ pub fn text_of(key: ModelKey) -> Text {
   text
 }
 
-type Answer { taxa: Set<Text> = Set(), dead_ends: Set<Int> = Set(), asked: Set<Text> = Set() }
+pub data Answer {
+  taxa: Set<Text> = Set(),
+  dead_ends: Set<Int> = Set(),
+  asked: Set<Text> = Set(),
+  taken: List<ModelChoice> = [],
+}
 
 // Follows every allowed choice, one path at a time.
 fn follow(key: ModelKey, seen: States, at: Int, edit answer: Answer) {
@@ -123,6 +128,7 @@ fn follow(key: ModelKey, seen: States, at: Int, edit answer: Answer) {
   if allowed.is_empty() { _ = answer.dead_ends.add(number_of(at)) }
   for choice in allowed {
     answer.asked.extend(choice.accepts.keys())
+    answer.taken.push(choice)
     match choice.lead {
       :couplet(next) => follow(key, seen, next, edit answer)
       :taxon(name) => { _ = answer.taxa.add(name) }
@@ -130,7 +136,7 @@ fn follow(key: ModelKey, seen: States, at: Int, edit answer: Answer) {
   }
 }
 
-fn model_answer(key: ModelKey, seen: States) -> Answer {
+pub fn model_answer(key: ModelKey, seen: States) -> Answer {
   var answer = Answer {}
   follow(key, seen, 0, edit answer)
   answer
@@ -155,7 +161,7 @@ pub fn model_dead_ends(key: ModelKey, seen: States) -> List<Int> {
 }
 
 // Compares the worst cases, and then the averages as exact fractions.
-fn is_better(one: Suggestion, other: Suggestion) -> Bool {
+pub fn is_better(one: Suggestion, other: Suggestion) -> Bool {
   a = one.outcomes.map(outcome => Int(outcome.candidates_left)).filter(count => count > 0)
   b = other.outcomes.map(outcome => Int(outcome.candidates_left)).filter(count => count > 0)
   (a.max() else 0, a.sum() * b.size) < (b.max() else 0, b.sum() * a.size)
