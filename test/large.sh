@@ -31,3 +31,23 @@ chain 5000 Last | awk '/yes ->/ && $1 != "5000." { $6 = $1 + 1; NF = 6 } { print
 "$PROGRAM" identify ladder.key > out
 test "$(head -n 1 out)" = 'Candidates (2 of 2):'
 test "$(tail -n 1 out)" = '  c5000: yes (1), no (1)'
+
+# Writes a key of $1 couplets that all ask about one measure, and each cut a band from it.
+ruler() {
+  awk -v count="$1" 'BEGIN {
+    print "measure length: cm"
+    for (i = 1; i <= count; i++) {
+      printf "%d. length = %d to under %d mm -> \"Taxon %d\"\n", i, i - 1, i, i
+      printf "length = %d mm or more -> %s\n", i, (i < count ? i + 1 : "Last")
+    }
+  }'
+}
+
+ruler 200000 > ruler.key
+"$PROGRAM" identify ruler.key 'length=149.999-150 m' > out
+test "$(head -n 1 out)" = 'Candidates (2 of 200001):'
+test "$(tail -n 1 out)" = '  length in cm: 14999.9 to under 15000 (1), 15000 (1)'
+
+ruler 2000 > ruler.key
+"$PROGRAM" identify ruler.key > out
+test "$(tail -n 1 out | tr ',' '\n' | grep -c ' (1)$')" = 2001
