@@ -52,7 +52,8 @@ pub spec fn is_reachable(draft: Draft, seen: Observations, couplet: Int) -> Bool
   any route: Route { is_route_to(draft, seen, route, couplet) }
 }
 
-pub fn allows(seen: Observations, choice: Choice) -> Bool {
+// Suggestions take a sixth longer if this is left as a call.
+pub inline fn allows(seen: Observations, choice: Choice) -> Bool {
   claim result == is_allowed(seen, choice)
 
   choice.conditions.all(condition => may_meet(seen, condition))
@@ -63,6 +64,10 @@ fn may_meet(seen: Observations, condition: Condition) -> Bool {
 
   possible = seen.get(condition.character)
     else return not (condition.states.is_empty() and condition.amounts.is_empty())
+  shares_a_value(possible, condition)
+}
+
+fn shares_a_value(possible: [Span], condition: Condition) -> Bool {
   condition.states.any(state => spans.has_value(possible, state))
     or condition.amounts.any(amount => possible.any(span => span.overlaps(amount.span)))
 }
