@@ -266,6 +266,7 @@ fn try_findings(
 
     trial[character] = [finding.values]
     candidates_left = count_candidates(draft, trial)
+    prove may_have(trial, character, finding.values.first)
     proof one_trial_is_enough(draft, seen, trial, character, finding.values)
     outcomes.push(Outcome { state: finding.name, candidates_left })
   }
@@ -288,7 +289,46 @@ proof fn one_trial_is_enough(
       candidates.positions(draft, after) == candidates.positions(draft, trial)
     }
   } by {
+    narrowing_keeps_candidates(draft, seen, after, trial, character, values)
+    narrowing_keeps_candidates(draft, seen, trial, after, character, values)
     candidates.same_positions(draft, after, trial)
+  }
+}
+
+// Any two parts of a band allow the same open choices, so one has each candidate that the other
+// has.
+proof fn narrowing_keeps_candidates(
+  draft: Draft,
+  seen: Observations,
+  one: Observations,
+  other: Observations,
+  character: Size,
+  values: Span,
+) {
+  require is_narrowed(one, seen, character, values), is_narrowed(other, seen, character, values)
+  require is_uniform(draft, seen, character, values)
+  claim every taxon in 0..draft.taxa.size {
+    if candidates.is_candidate(draft, one, taxon) { candidates.is_candidate(draft, other, taxon) }
+  }
+
+  candidates.doubt_keeps_routes(draft, one, seen)
+  prove every condition: Condition {
+    if is_pending(draft, seen, condition) and routes.is_open(one, condition) {
+      routes.is_open(other, condition)
+    }
+  }
+
+  open_choices_are_pending(draft, seen)
+  candidates.open_choices_keep_candidates(draft, one, other)
+}
+
+pub proof fn open_choices_are_pending(draft: Draft, seen: Observations) {
+  claim every at, couplet in draft.couplets {
+    every choice in couplet.choices {
+      if is_reachable(draft, seen, at) and is_allowed(seen, choice) {
+        every condition in choice.conditions { is_pending(draft, seen, condition) }
+      }
+    }
   }
 }
 
@@ -367,12 +407,12 @@ fn possible_findings(draft: Draft, seen: Observations, character: Size) -> List<
   claim if is_uncertain(draft, seen, character) { result.size >= 2 }
 
   declared = draft.characters[character]
-  possible = possible_values(seen, character)
   if declared.scale is some(scale) {
-    return bands.cut(possible, asked_amounts(draft, seen, character))
+    return possible_bands(draft, seen, character)
       .map(band => Finding { name: amounts.write(band, scale), values: band })
   }
 
+  possible = possible_values(seen, character)
   var findings = List<Finding>()
   for state, name in declared.states {
     if spans.has_value(possible, state) {
@@ -384,23 +424,90 @@ fn possible_findings(draft: Draft, seen: Observations, character: Size) -> List<
 }
 
 fn possible_values(seen: Observations, character: Size) -> List<Span> {
+  claim every value: Int {
+    is_in_any(value, result) == (0 <= value <= endless and may_have(seen, character, value))
+  }
+
   seen.get(character) else [Span { first: 0, last: endless }]
 }
 
-// Returns what each allowed choice on an open route asks of a measure or a count, if it names it.
-fn asked_amounts(draft: Draft, seen: Observations, character: Size) -> List<List<Span>> {
+fn possible_bands(draft: Draft, seen: Observations, character: Size) -> List<Span> {
+  proved require character < draft.characters.size and draft.characters[character].scale is not none
+  claim every band in result { is_uniform(draft, seen, character, band) }
+  claim every value: Int {
+    if is_possible(draft, seen, character, value) { is_in_any(value, result) }
+  }
+
+  conditions = pending_conditions(draft, seen, character)
+  asked = conditions.map(condition => spans_of(condition))
+  prove every condition in conditions { condition.states.size == 0 }
+  prove every at, condition in conditions {
+    every value: Int { accepts(condition, value) == is_in_any(value, asked[at]) }
+  }
+
+  prove every one: Int {
+    every other: Int {
+      if bands.fit_alike(asked, one, other) { are_alike(draft, seen, character, one, other) }
+    }
+  }
+
+  bands.cut(possible_values(seen, character), asked)
+}
+
+fn spans_of(condition: Condition) -> List<Span> {
+  claim every value: Int {
+    accepts(condition, value) == (condition.states.has(value) or is_in_any(value, result))
+  }
+
+  condition.amounts.map(amount => amount.span)
+}
+
+// Returns what the allowed choices on open routes ask of the character.
+fn pending_conditions(draft: Draft, seen: Observations, character: Size) -> List<Condition> {
+  claim every condition in result {
+    condition.character == character and is_pending(draft, seen, condition)
+  }
+
+  claim every condition: Condition {
+    if condition.character == character and is_pending(draft, seen, condition) {
+      result.has(condition)
+    }
+  }
+
   is_reached = routes.reached(draft, seen)
-  var asked = List<List<Span>>()
+  var pending = List<Condition>()
   for at, couplet in draft.couplets {
+    invariant every done in 0..at {
+      if is_reached[done] {
+        are_listed(seen, draft.couplets[done].choices, character, pending)
+      }
+    }
+
     if not is_reached[at] { continue }
-    for choice in couplet.choices {
-      for condition in choice.conditions {
-        if condition.character == character and routes.allows(seen, choice) {
-          asked.push(condition.amounts.map(amount => amount.span))
-        }
+    spec before = pending
+    for done, choice in couplet.choices {
+      invariant every condition in before { pending.has(condition) }
+      invariant are_listed(seen, couplet.choices[..done], character, pending)
+
+      if routes.allows(seen, choice) {
+        pending.append(choice.conditions.filter(condition => condition.character == character))
       }
     }
   }
 
-  asked
+  pending
+}
+
+// Whether the list has all that these choices ask of the character, if they're allowed.
+spec fn are_listed(
+  seen: Observations,
+  choices: [Choice],
+  character: Size,
+  list: [Condition],
+) -> Bool {
+  every choice in choices {
+    every condition in choice.conditions {
+      if is_allowed(seen, choice) and condition.character == character { list.has(condition) }
+    }
+  }
 }

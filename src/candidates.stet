@@ -2,7 +2,7 @@
 
 must only panic explicitly
 
-import ./draft { Choice, Draft }
+import ./draft { Choice, Condition, Draft }
 import ./routes { Observations, Route, is_allowed, is_reachable, is_route_to, leads_on, may_have }
 
 pub spec fn may_name(seen: Observations, choices: [Choice], taxon: Int) -> Bool {
@@ -72,6 +72,19 @@ pub proof fn doubt_keeps_candidates(draft: Draft, sharp: Observations, vague: Ob
     if is_candidate(draft, sharp, taxon) { is_candidate(draft, vague, taxon) }
   }
 
+  doubt_keeps_routes(draft, sharp, vague)
+}
+
+pub proof fn doubt_keeps_routes(draft: Draft, sharp: Observations, vague: Observations) {
+  require is_no_surer(vague, sharp)
+  claim every choice: Choice {
+    if is_allowed(sharp, choice) { is_allowed(vague, choice) }
+  }
+
+  claim every couplet in 0..draft.couplets.size {
+    if is_reachable(draft, sharp, couplet) { is_reachable(draft, vague, couplet) }
+  }
+
   prove every choice: Choice {
     if is_allowed(sharp, choice) { is_allowed(vague, choice) }
   }
@@ -81,16 +94,6 @@ pub proof fn doubt_keeps_candidates(draft: Draft, sharp: Observations, vague: Ob
       if is_route_to(draft, sharp, route, couplet) { is_route_to(draft, vague, route, couplet) }
     }
   }
-}
-
-// The answer only depends on which values are left open, and not on how that was recorded.
-pub proof fn same_doubt_same_candidates(draft: Draft, one: Observations, other: Observations) {
-  require is_no_surer(one, other), is_no_surer(other, one)
-  claim positions(draft, one) == positions(draft, other)
-
-  doubt_keeps_candidates(draft, one, other)
-  doubt_keeps_candidates(draft, other, one)
-  same_positions(draft, one, other)
 }
 
 pub proof fn same_positions(draft: Draft, one: Observations, other: Observations) {
@@ -191,6 +194,14 @@ proof fn keying_out_finds_a_candidate(
   require keys_out(draft, actual, from, taxon, steps)
   claim taxon < draft.taxa.size and is_candidate(draft, seen, taxon)
   decreases max(steps, 0)
+
+  prove every condition: Condition {
+    if 0 <= condition.character < actual.size
+        and routes.accepts(condition, actual[condition.character]) {
+      may_have(seen, condition.character, actual[condition.character])
+        and routes.is_open(seen, condition)
+    }
+  }
 
   prove every next in 0..draft.couplets.size {
     if leads_on(draft, seen, from, next) and keys_out(draft, actual, next, taxon, steps - 1) {

@@ -3,11 +3,13 @@
 // of the program.
 
 import ./advice
+import ./amounts { Amount }
 import ./candidates { is_no_surer, is_truthful, keys_out }
-import ./draft { Character, Couplet, Draft }
+import ./draft { Character, Condition, Couplet, Draft }
 import ./key { Key }
 import ./names { is_among }
 import ./routes
+import ./spans { Span }
 import ./specimen { Specimen, includes }
 
 // Whatever parts a key is built from, the caller gets it or an error, and never a crash.
@@ -18,7 +20,8 @@ pub fn any_parts_are_safe(characters: [Character], couplets: [Couplet], taxa: [T
   _ = Key.check(draft) catch _ { return }
 }
 
-// Whatever else was observed, giving more of a character's states keeps every candidate.
+// Whatever else was observed, giving more of a character's states keeps every candidate. Amounts
+// aren't names, so they have the next law.
 pub fn more_states_keep_candidates(
   start: Specimen,
   character: Str,
@@ -26,6 +29,10 @@ pub fn more_states_keep_candidates(
   more: [Text],
 ) -> Bool {
   proved require every state in fewer { is_among(state, more) }
+  proved require every declared in start.key.draft.characters {
+    if names.same(declared.name, character) { declared.scale is none }
+  }
+
   claim if succeeds { result }
 
   var sure = copy start, unsure = copy start
@@ -34,7 +41,7 @@ pub fn more_states_keep_candidates(
   keeps_candidates(sure, unsure)
 }
 
-// So does widening an amount, however the two are written.
+// Widening an amount keeps every candidate, however the two are written.
 pub fn wider_amounts_keep_candidates(
   start: Specimen,
   character: Str,
@@ -118,6 +125,45 @@ pub fn advice_comes_true(start: Specimen, rank: Size, nth_state: Size) -> Bool {
   var found = copy start
   found.observe(suggestion.character, [outcome.state])
   spec draft = start.key.draft
+  prove every position, declared in draft.characters {
+    every values: Span {
+      if declared.name == suggestion.character
+          and advice.stands_for(declared, outcome.state, values) {
+        routes.may_have(found.seen, position, values.first)
+          and advice.is_narrowed(found.seen, start.seen, position, values)
+      }
+    }
+  }
+
+  prove candidates.positions(draft, found.seen).size == outcome.candidates_left
+  found.candidates().size == outcome.candidates_left
+}
+
+// So does any value or range within a suggested band, however it's written.
+pub fn advice_holds_within_a_band(
+  start: Specimen,
+  rank: Size,
+  nth_band: Size,
+  typed: Text,
+) -> Bool {
+  claim succeeds and result
+
+  draft = start.key.draft
+  suggestions = advice.suggestions(start)
+  suggestion = suggestions.get(rank) else return true
+  outcome = suggestion.outcomes.get(nth_band) else return true
+  position =
+    draft.characters.find_where(declared => declared.name == suggestion.character) else return false
+  scale = draft.characters[position].scale else return true
+  band = Amount.read(outcome.state, scale).span
+  part = Amount.read(typed, scale) catch _ { return true }
+  if part.span.first < band.first or part.span.last > band.last { return true }
+
+  prove advice.would_leave(draft, start.seen, position, band, outcome.candidates_left)
+  var found = copy start
+  found.observe(suggestion.character, [typed])
+  prove routes.may_have(found.seen, position, part.span.first)
+  prove advice.is_narrowed(found.seen, start.seen, position, band)
   prove candidates.positions(draft, found.seen).size == outcome.candidates_left
   found.candidates().size == outcome.candidates_left
 }
@@ -141,15 +187,32 @@ pub fn only_suggested_characters_help(start: Specimen, later: Specimen) -> Bool 
     if is_suggested and later.seen.get(position) != start.seen.get(position) { return true }
   }
 
-  prove every position, declared in draft.characters {
-    every state in 0..declared.states.size {
-      if advice.is_asked(draft, start.seen, position)
-          and routes.may_have(start.seen, position, state) {
-        routes.may_have(later.seen, position, state)
-      }
+  // Each character still has some possible value, and those of one that isn't uncertain are alike.
+  prove every position, possible in later.seen {
+    routes.may_have(later.seen, position, possible[0].first)
+      and advice.is_possible(draft, start.seen, position, possible[0].first)
+  }
+
+  prove every condition: Condition {
+    if advice.is_pending(draft, start.seen, condition) {
+      0 <= condition.character < draft.characters.size
+        and advice.is_asked(draft, start.seen, condition.character)
+        and every value: Int {
+          if routes.accepts(condition, value)
+              and routes.may_have(start.seen, condition.character, value) {
+            advice.is_possible(draft, start.seen, condition.character, value)
+          }
+        }
     }
   }
 
+  prove every condition: Condition {
+    if advice.is_pending(draft, start.seen, condition) and routes.is_open(start.seen, condition) {
+      routes.is_open(later.seen, condition)
+    }
+  }
+
+  proof advice.open_choices_are_pending(draft, start.seen)
   proof candidates.open_choices_keep_candidates(draft, start.seen, later.seen)
   proof candidates.doubt_keeps_candidates(draft, later.seen, start.seen)
   proof candidates.same_positions(draft, later.seen, start.seen)

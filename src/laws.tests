@@ -2,6 +2,7 @@
 import ./key_file
 
 const trees: [u8] = embed "../examples/trees.key"
+const willows: [u8] = embed "../examples/willows.key"
 
 test "each law applies to the sample key" {
   key = Key.check(key_file.parse(trees.utf8_lossy()))
@@ -18,4 +19,20 @@ test "each law applies to the sample key" {
   typed = Observation { character: "needles", states: ["Paired", "single"] }
   scots_pine: List<Int> = [0, 1, 0, 0, 0, 0, 0]
   expect true_taxon_is_listed(key, [typed], scots_pine, 1, 2)
+}
+
+test "each law applies to measures and counts" {
+  key = Key.check(key_file.parse(willows.utf8_lossy()))
+  var willow = Specimen.new(key)
+  expect wider_amounts_keep_candidates(willow, "leaf length", ["80 mm"], ["7 to 9"])
+  expect advice_comes_true(willow, 0, 3) and advice_holds_within_a_band(willow, 1, 3, "85 mm")
+
+  willow.observe("leaf length", ["under 3"])
+  var later = copy willow
+  later.observe("leaf length", ["2"])
+  expect advice.suggestions(willow).is_empty() and only_suggested_characters_help(willow, later)
+
+  typed = Observation { character: "leaf length", states: ["60-75 mm"] }
+  goat_willow = [Amount.read("7", :measure("cm")).span.first, 2, 0]
+  expect true_taxon_is_listed(key, [typed], goat_willow, 4, 3)
 }

@@ -62,12 +62,26 @@ pub inline fn allows(seen: Observations, choice: Choice) -> Bool {
 fn may_meet(seen: Observations, condition: Condition) -> Bool {
   claim result == is_open(seen, condition)
 
+  prove every state in condition.states { accepts(condition, state) }
+  prove every amount in condition.amounts { accepts(condition, amount.span.first) }
   possible = seen.get(condition.character)
     else return not (condition.states.is_empty() and condition.amounts.is_empty())
   shares_a_value(possible, condition)
 }
 
 fn shares_a_value(possible: [Span], condition: Condition) -> Bool {
+  claim result == any value: Int { accepts(condition, value) and is_in_any(value, possible) }
+
+  // Two spans that overlap share the later of their first values.
+  prove every amount in condition.amounts {
+    every span in possible {
+      if span.overlaps(amount.span) {
+        accepts(condition, max(span.first, amount.span.first))
+          and is_in_any(max(span.first, amount.span.first), possible)
+      }
+    }
+  }
+
   condition.states.any(state => spans.has_value(possible, state))
     or condition.amounts.any(amount => possible.any(span => span.overlaps(amount.span)))
 }
