@@ -312,6 +312,8 @@ proof fn narrowing_keeps_candidates(
   }
 
   candidates.doubt_keeps_routes(draft, one, seen)
+
+  // A pending condition that takes one of the band's values takes them all.
   prove every condition: Condition {
     if is_pending(draft, seen, condition) and routes.is_open(one, condition) {
       routes.is_open(other, condition)
@@ -362,6 +364,7 @@ fn asked_characters(draft: Draft, seen: Observations) -> List<Bool> {
   is_reached = routes.reached(draft, seen)
   var flags = List.filled(draft.characters.size, false)
   for at, couplet in draft.couplets {
+    // The flags are right for the couplets that are done.
     invariant every character in 0..flags.size {
       flags[character] == any done in 0..at {
         is_reached[done] and may_ask(seen, draft.couplets[done].choices, character)
@@ -440,11 +443,6 @@ fn possible_bands(draft: Draft, seen: Observations, character: Size) -> List<Spa
 
   conditions = pending_conditions(draft, seen, character)
   asked = conditions.map(condition => spans_of(condition))
-  prove every condition in conditions { condition.states.size == 0 }
-  prove every at, condition in conditions {
-    every value: Int { accepts(condition, value) == is_in_any(value, asked[at]) }
-  }
-
   prove every one: Int {
     every other: Int {
       if bands.fit_alike(asked, one, other) { are_alike(draft, seen, character, one, other) }
@@ -477,17 +475,10 @@ fn pending_conditions(draft: Draft, seen: Observations, character: Size) -> List
   is_reached = routes.reached(draft, seen)
   var pending = List<Condition>()
   for at, couplet in draft.couplets {
-    invariant every done in 0..at {
-      if is_reached[done] {
-        are_listed(seen, draft.couplets[done].choices, character, pending)
-      }
-    }
-
     if not is_reached[at] { continue }
     spec before = pending
-    for done, choice in couplet.choices {
+    for choice in couplet.choices {
       invariant every condition in before { pending.has(condition) }
-      invariant are_listed(seen, couplet.choices[..done], character, pending)
 
       if routes.allows(seen, choice) {
         pending.append(choice.conditions.filter(condition => condition.character == character))
@@ -496,18 +487,4 @@ fn pending_conditions(draft: Draft, seen: Observations, character: Size) -> List
   }
 
   pending
-}
-
-// Whether the list has all that these choices ask of the character, if they're allowed.
-spec fn are_listed(
-  seen: Observations,
-  choices: [Choice],
-  character: Size,
-  list: [Condition],
-) -> Bool {
-  every choice in choices {
-    every condition in choice.conditions {
-      if is_allowed(seen, choice) and condition.character == character { list.has(condition) }
-    }
-  }
 }

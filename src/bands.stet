@@ -41,12 +41,7 @@ pub fn cut(possible: [Span], asked: [List<Span>]) -> List<Span> {
 
   var bands = List<Span>(), first = 0
   while first <= endless {
-    invariant first >= 0
     invariant every band in bands { band.last < first and is_uniform(possible, asked, band) }
-    invariant every value: Int {
-      if value < first and is_in_any(value, possible) { is_in_any(value, bands) }
-    }
-
     invariant are_apart(asked, bands)
     decreases endless + 1 - first
 

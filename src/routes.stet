@@ -62,7 +62,6 @@ pub inline fn allows(seen: Observations, choice: Choice) -> Bool {
 fn may_meet(seen: Observations, condition: Condition) -> Bool {
   claim result == is_open(seen, condition)
 
-  prove every state in condition.states { accepts(condition, state) }
   prove every amount in condition.amounts { accepts(condition, amount.span.first) }
   possible = seen.get(condition.character)
     else return not (condition.states.is_empty() and condition.amounts.is_empty())
