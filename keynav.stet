@@ -9,8 +9,8 @@ import ./src/defects
 import ./src/draft
 import ./src/key
 import ./src/key_file
-import ./src/specimen
 import ./src/spans
+import ./src/specimen
 
 // A key that hasn't been checked. Parse one, or give these parts to Draft.new, which may fail with
 // BadParts.

@@ -22,6 +22,8 @@ fn main() {
   show_by_hand(:taxon(1))
   show_by_hand(:couplet(5))
   show_by_hand(:taxon(-1))
+  show_measured("7 to 11")
+  show_measured("11 to 7")
 
   // Another project can compare two drafts.
   Console.print("{keynav.parse(trees.utf8_lossy()) == keynav.parse(trees.utf8_lossy())}")
@@ -45,5 +47,7 @@ Robin
 Jay
 choice 2 of couplet 1 leads to the couplet at position 5, which the key doesn't have
 choice 2 of couplet 1 leads to the taxon at position -1, which the key doesn't have
+Lesser beetle
+'11 to 7' is refused: an amount has to fit some value
 true
 END
