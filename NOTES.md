@@ -1,16 +1,16 @@
 # Notes
 
 ## Open questions
-None.
+- Should a measure with an allowance be suggested again, once it has one reading? The ticket doesn't speak of suggestions. For now its bands cover just the readings that I gave, and not all that they count as. So after `2.9` it isn't suggested, and I may be told that no further observation can tell the candidates apart, though a second reading of `2.7` would.
 
 ## Rules that must always hold
-1. A taxon that fits what I observed is never left out of the answer. So if what I give includes the specimen's true states and values, its taxon is listed.
-2. Becoming less sure of a character, as by widening an amount, never removes a candidate.
+1. A taxon that fits what I observed is never left out of the answer. So if what I give includes the specimen's true states and values, its taxon is listed. For a measure with an allowance, it's enough that my reading is within that of the true value.
+2. Becoming less sure of a character, as by widening an amount or raising an allowance, never removes a candidate.
 3. A taxon is only offered if the key gets to it by choices that my observations allow.
 4. I can't use a key that has a loop, or a couplet that can't be reached from the start.
 5. If my key is refused for that, the stranded couplets and the loop that I'm shown are really there.
 6. When I'm told how many candidates an observation would leave, making it leaves that many. For a band, so does any value in it.
-7. A misspelled character, state or amount is refused, and never quietly changes the answer.
+7. A misspelled character, state, amount or allowance is refused, and never quietly changes the answer.
 8. However my key was made, each couplet has two or more choices about characters, and a name or a couplet's number means just one thing.
 9. A lead with a digit in it, unless it's in quotes, either goes to the couplet of that number or has the key refused.
 10. Whatever parts I build a key from, I get a checked key or an error, and never a crash.
@@ -32,6 +32,10 @@ None.
 - An amount's words have spaces around them, so `3to8` and `over3` are refused. A number has ASCII digits on both sides of any point, so `.5` and `5.` are refused. Leading zeros don't matter, and a comma always means "or", so the count `1,000` is 1 or 0.
 - Units are compared as names are, so `MM` is `mm`. A suggestion shows the unit as it was declared.
 - A count's amounts may overlap, and be in any order. If one is bad, the message quotes them all.
+- A measure's allowance makes each amount that I observe reach that much further at each end, but never below 0. An end that's left out stays left out, unless it would go below 0.
+- The bands of a measure with an allowance are readings, and not true values, so that rule 6 holds. With `within 0.2`, choices that part at 3 give the bands `under 2.8`, `2.8 to under 3.2` and `3.2 or more`.
+- An allowance follows a comma, and `within` has a space after it, so `cm within 2` and `cm, within2` are refused. So is a range that has just one value, such as `2 to 2`.
+- Only a measure's line is searched for an allowance, since other names can have such words in them. `count stamens, within 1` declares a count with that whole name, so a choice about `stamens` is refused. After a character's states, `within 1` is one more state.
 - The command refuses two observations of one character. In the library, the later one replaces the earlier.
 - Suggestions that tie at worst are ranked by their average, over the states or bands that leave any candidate, and then by the order of their declarations.
 - The command suggests only characters that can rule out a candidate by themselves, even if there's just one left to confirm. If there are none and several candidates remain, it lists the characters that are still open, by name alone, if there are two or more, though they may not help either. Otherwise it says that nothing can tell the candidates apart.
