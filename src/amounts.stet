@@ -6,7 +6,7 @@
 // count.
 import unicode
 import ./names
-import ./spans { Span, endless, is_in }
+import ./spans { Distance, Span, endless, is_in }
 
 const decimal_places = 9
 
@@ -21,6 +21,11 @@ pub type Amount { pub readonly scale: Scale, pub readonly span: Span }
 
 pub Amount is Equal
 
+// How far a reading may be from the true value, for a measure in this unit.
+pub type Allowance { pub readonly unit: Text, pub readonly distance: Distance }
+
+pub Allowance is Equal
+
 pub data BadAmount { written: Text, fault: AmountFault }
 
 pub table AmountFault | reason: Str {
@@ -32,6 +37,7 @@ pub table AmountFault | reason: Str {
   no_value            | "an amount has to fit some value"
   too_large           | "a count can have 18 digits, and a measure 9 before the point in its own unit"
   too_fine            | "a measure can have 9 digits after the point in its own unit"
+  not_one_number      | "an allowance is one number, written like 0.2 or 1 mm"
 }
 
 pub BadAmount is Shown {
@@ -70,6 +76,27 @@ pub fn read_all(texts: [Text], scale: Scale) -> List<Amount> fails BadAmount {
 // Whether the text is an amount that includes this value.
 pub spec fn covers(text: Str, scale: Scale, value: Int) -> Bool {
   Amount.read(text, scale) returns amount and is_in(value, amount.span)
+}
+
+// Reads one number, with or without a unit, for a measure whose own unit is `unit`.
+pub fn Allowance.read(text: Str, unit: Str) -> Allowance fails BadAmount {
+  distance = read_distance(text, :measure(unit)) catch fault {
+    fail BadAmount {
+      written: text,
+      fault: if fault is :unreadable { :not_one_number } else { fault },
+    }
+  }
+
+  Allowance { unit, distance }
+}
+
+fn read_distance(written: Str, scale: Scale) -> Distance fails AmountFault {
+  text = names.tidy(written)
+  (number, unit) = unicode.split_suffix_where(text, char => char is not '0'..='9')
+  if number.is_empty() { fail :unreadable }
+  distance = read_value(number, scale, places_for(unit.trim(), scale))
+  if distance == value_of(largest_number, scale) { fail :too_large }
+  distance
 }
 
 fn read_span(written: Str, scale: Scale) -> Span fails AmountFault {

@@ -133,6 +133,59 @@ test "any text at all is read or refused" (text: Text, scale: Scale) {
   expect not reading(text, scale).is_empty() and not reading("1{text}", scale).is_empty()
 }
 
+fn allowance_in_cm(text: Str) -> Int { Allowance.read(text, "cm").distance }
+
+test allowance_in_cm {
+  "0"                   => 0
+  "0.2"                 => 400_000_000
+  "2 mm"                => 400_000_000
+  " 02.0MM "            => 400_000_000
+  "0.002\u{a0}m"        => 400_000_000
+  "0.000000001"         => 2
+  "999999999.999999999" => 1_999_999_999_999_999_998
+}
+
+// The values from an allowance to itself, or why it's refused.
+fn allowance_reading(text: Str, unit: Str) -> Text {
+  allowance = Allowance.read(text, unit) catch e {
+    expect e.written == text
+    return e.fault.name
+  }
+
+  "{span(allowance.distance, allowance.distance)}"
+}
+
+test "an allowance is just one number" {
+  texts: List<Text> = ["", "?", "mm", "1 to 2", "1-2", "2 to 2", "2\u{2013}2", "under 1", "over 1"]
+    + ["1 or more", "-1", "-0", "+1", "\u{b1}1", "0,2", "1,", ".5", "5.", "1 2", "5%", "1 mm mm"]
+  for text in texts { expect allowance_reading(text, "cm") == "not_one_number" }
+}
+
+test "an allowance has an amount's units and limits" {
+  expect allowance_reading(each("1 g", "0 g", "1 km"), "cm") == "wrong_unit"
+  expect allowance_reading("1 mm", "g") == "wrong_unit"
+  expect allowance_reading("1 G", "g") == allowance_reading("1", "cm")
+  expect allowance_reading(each("0.0000000001", "0.000000001 mm"), "cm") == "too_fine"
+  expect allowance_reading(each("1000000000", "10000000 m", "99999999999999999999"), "cm")
+    == "too_large"
+}
+
+test "a number is read the same as an allowance and as an amount" (digits: u64, places: Places) {
+  for own in ["mm", "cm", "m", "g"] {
+    for unit in ["", "mm", " CM", " m", " g"] {
+      text = "{with_point(digits, places)}{unit}"
+      expect allowance_reading(text, own) == reading(text, :measure(own))
+    }
+  }
+}
+
+test "any text at all is an amount of one value, or is refused as an allowance" (text: Text) {
+  for written in [text, "1{text}"] {
+    _ = Allowance.read(written, "cm") catch _ { continue }
+    expect allowance_reading(written, "cm") == reading(written, :measure("cm"))
+  }
+}
+
 fn rewritten_in_cm(text: Str) -> Text { write(in_cm(text), :measure("cm")) }
 fn recounted(text: Str) -> Text { write(counted(text), :count) }
 

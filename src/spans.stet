@@ -6,6 +6,9 @@ must only panic explicitly
 // The last value, where an amount with no upper end stops. Any other amount stops before it.
 pub const endless = 2_000_000_000_000_000_000
 
+// How far apart two values are.
+pub type Distance = Int where 0 <= it <= endless
+
 // An unbroken run of values, which includes both ends.
 pub data Span { first: Int, last: Int } where 0 <= first <= last <= endless
 
