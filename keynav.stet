@@ -30,8 +30,14 @@ pub type Amount = amounts.Amount
 pub type BadAmount = amounts.BadAmount
 pub type AmountFault = amounts.AmountFault
 
+// A measure may have an Allowance. Allowance.read makes one from text, or fails with a BadAmount.
+pub type Allowance = amounts.Allowance
+
 // The values that an amount or an observation covers.
 pub type Span = spans.Span
+
+// How many values an allowance reaches.
+pub type Distance = spans.Distance
 
 pub type ParseError = key_file.ParseError
 

@@ -118,15 +118,17 @@ pub spec fn asks_about(choice: Choice, character: Int) -> Bool {
   any condition in choice.conditions { condition.character == character }
 }
 
-pub spec fn may_ask(seen: Observations, choices: [Choice], character: Int) -> Bool {
-  any choice in choices { is_allowed(seen, choice) and asks_about(choice, character) }
+pub spec fn may_ask(draft: Draft, seen: Observations, choices: [Choice], character: Int) -> Bool {
+  any choice in choices {
+    is_allowed(draft, seen, choice) and asks_about(choice, character)
+  }
 }
 
 // Whether an allowed choice on an open route names the character.
 pub spec fn is_asked(draft: Draft, seen: Observations, character: Int) -> Bool {
   opaque
   any at in 0..draft.couplets.size {
-    is_reachable(draft, seen, at) and may_ask(seen, draft.couplets[at].choices, character)
+    is_reachable(draft, seen, at) and may_ask(draft, seen, draft.couplets[at].choices, character)
   }
 }
 
@@ -135,7 +137,7 @@ pub spec fn is_pending(draft: Draft, seen: Observations, condition: Condition) -
   opaque
   any at in 0..draft.couplets.size {
     is_reachable(draft, seen, at) and any choice in draft.couplets[at].choices {
-      is_allowed(seen, choice) and choice.conditions.has(condition)
+      is_allowed(draft, seen, choice) and choice.conditions.has(condition)
     }
   }
 }
@@ -150,7 +152,7 @@ pub spec fn are_alike(
 ) -> Bool {
   every condition: Condition {
     if is_pending(draft, seen, condition) and condition.character == character {
-      accepts(condition, one) == accepts(condition, other)
+      accepts(draft, condition, one) == accepts(draft, condition, other)
     }
   }
 }
@@ -315,8 +317,8 @@ proof fn narrowing_keeps_candidates(
 
   // A pending condition that takes one of the band's values takes them all.
   prove every condition: Condition {
-    if is_pending(draft, seen, condition) and routes.is_open(one, condition) {
-      routes.is_open(other, condition)
+    if is_pending(draft, seen, condition) and routes.is_open(draft, one, condition) {
+      routes.is_open(draft, other, condition)
     }
   }
 
@@ -327,7 +329,7 @@ proof fn narrowing_keeps_candidates(
 pub proof fn open_choices_are_pending(draft: Draft, seen: Observations) {
   claim every at, couplet in draft.couplets {
     every choice in couplet.choices {
-      if is_reachable(draft, seen, at) and is_allowed(seen, choice) {
+      if is_reachable(draft, seen, at) and is_allowed(draft, seen, choice) {
         every condition in choice.conditions { is_pending(draft, seen, condition) }
       }
     }
@@ -367,7 +369,7 @@ fn asked_characters(draft: Draft, seen: Observations) -> List<Bool> {
     // The flags are right for the couplets that are done.
     invariant every character in 0..flags.size {
       flags[character] == any done in 0..at {
-        is_reached[done] and may_ask(seen, draft.couplets[done].choices, character)
+        is_reached[done] and may_ask(draft, seen, draft.couplets[done].choices, character)
       }
     }
 
@@ -375,10 +377,11 @@ fn asked_characters(draft: Draft, seen: Observations) -> List<Bool> {
     spec before = flags
     for done, choice in couplet.choices {
       invariant every character in 0..flags.size {
-        flags[character] == (before[character] or may_ask(seen, couplet.choices[..done], character))
+        flags[character]
+          == (before[character] or may_ask(draft, seen, couplet.choices[..done], character))
       }
 
-      if routes.allows(seen, choice) { flag_characters(edit flags, choice) }
+      if routes.allows(draft, seen, choice) { flag_characters(edit flags, choice) }
     }
   }
 
@@ -442,7 +445,7 @@ fn possible_bands(draft: Draft, seen: Observations, character: Size) -> List<Spa
   }
 
   conditions = pending_conditions(draft, seen, character)
-  asked = conditions.map(condition => spans_of(condition))
+  asked = conditions.map(condition => spans_of(draft, condition))
   prove every one: Int {
     every other: Int {
       if bands.fit_alike(asked, one, other) { are_alike(draft, seen, character, one, other) }
@@ -452,12 +455,16 @@ fn possible_bands(draft: Draft, seen: Observations, character: Size) -> List<Spa
   bands.cut(possible_values(seen, character), asked)
 }
 
-fn spans_of(condition: Condition) -> List<Span> {
+// The readings that meet the condition. Bands are cut from these and not from its own amounts,
+// since a band has to leave what it said once it's observed, and the allowance is made.
+fn spans_of(draft: Draft, condition: Condition) -> List<Span> {
+  proved require 0 <= condition.character < draft.characters.size
   claim every value: Int {
-    accepts(condition, value) == (condition.states.has(value) or is_in_any(value, result))
+    accepts(draft, condition, value) == (condition.states.has(value) or is_in_any(value, result))
   }
 
-  condition.amounts.map(amount => amount.span)
+  margin = draft.characters[condition.character].margin()
+  condition.amounts.map(amount => amount.span.widened(margin))
 }
 
 // Returns what the allowed choices on open routes ask of the character.
@@ -480,7 +487,7 @@ fn pending_conditions(draft: Draft, seen: Observations, character: Size) -> List
     for choice in couplet.choices {
       invariant every condition in before { pending.has(condition) }
 
-      if routes.allows(seen, choice) {
+      if routes.allows(draft, seen, choice) {
         pending.append(choice.conditions.filter(condition => condition.character == character))
       }
     }

@@ -5,16 +5,17 @@ must only panic explicitly
 import ./draft { Choice, Condition, Draft }
 import ./routes { Observations, Route, is_allowed, is_reachable, is_route_to, leads_on, may_have }
 
-pub spec fn may_name(seen: Observations, choices: [Choice], taxon: Int) -> Bool {
+pub spec fn may_name(draft: Draft, seen: Observations, choices: [Choice], taxon: Int) -> Bool {
   any choice in choices {
-    is_allowed(seen, choice) and choice.lead is :taxon(named) and named == taxon
+    is_allowed(draft, seen, choice) and choice.lead is :taxon(named) and named == taxon
   }
 }
 
 // Whether allowed choices lead from the start to this taxon.
 pub spec fn is_candidate(draft: Draft, seen: Observations, taxon: Int) -> Bool {
   any couplet in 0..draft.couplets.size {
-    is_reachable(draft, seen, couplet) and may_name(seen, draft.couplets[couplet].choices, taxon)
+    is_reachable(draft, seen, couplet)
+      and may_name(draft, seen, draft.couplets[couplet].choices, taxon)
   }
 }
 
@@ -34,7 +35,7 @@ pub fn flags(draft: Draft, seen: Observations) -> List<Bool> {
   for at, couplet in draft.couplets {
     invariant every taxon in 0..fits.size {
       fits[taxon] == any done in 0..at {
-        is_reached[done] and may_name(seen, draft.couplets[done].choices, taxon)
+        is_reached[done] and may_name(draft, seen, draft.couplets[done].choices, taxon)
       }
     }
 
@@ -42,10 +43,10 @@ pub fn flags(draft: Draft, seen: Observations) -> List<Bool> {
     spec before = fits
     for done, choice in couplet.choices {
       invariant every taxon in 0..fits.size {
-        fits[taxon] == (before[taxon] or may_name(seen, couplet.choices[..done], taxon))
+        fits[taxon] == (before[taxon] or may_name(draft, seen, couplet.choices[..done], taxon))
       }
 
-      if choice.lead is :taxon(taxon) and routes.allows(seen, choice) { fits[taxon] = true }
+      if choice.lead is :taxon(taxon) and routes.allows(draft, seen, choice) { fits[taxon] = true }
     }
   }
 
@@ -78,7 +79,7 @@ pub proof fn doubt_keeps_candidates(draft: Draft, sharp: Observations, vague: Ob
 pub proof fn doubt_keeps_routes(draft: Draft, sharp: Observations, vague: Observations) {
   require is_no_surer(vague, sharp)
   claim every choice: Choice {
-    if is_allowed(sharp, choice) { is_allowed(vague, choice) }
+    if is_allowed(draft, sharp, choice) { is_allowed(draft, vague, choice) }
   }
 
   claim every couplet in 0..draft.couplets.size {
@@ -86,7 +87,7 @@ pub proof fn doubt_keeps_routes(draft: Draft, sharp: Observations, vague: Observ
   }
 
   prove every choice: Choice {
-    if is_allowed(sharp, choice) { is_allowed(vague, choice) }
+    if is_allowed(draft, sharp, choice) { is_allowed(draft, vague, choice) }
   }
 
   prove every couplet in 0..draft.couplets.size {
@@ -114,7 +115,9 @@ pub proof fn same_positions(draft: Draft, one: Observations, other: Observations
 pub proof fn open_choices_keep_candidates(draft: Draft, seen: Observations, later: Observations) {
   require every at, couplet in draft.couplets {
     every choice in couplet.choices {
-      if is_reachable(draft, seen, at) and is_allowed(seen, choice) { is_allowed(later, choice) }
+      if is_reachable(draft, seen, at) and is_allowed(draft, seen, choice) {
+        is_allowed(draft, later, choice)
+      }
     }
   }
 
@@ -197,9 +200,9 @@ proof fn keying_out_finds_a_candidate(
 
   prove every condition: Condition {
     if 0 <= condition.character < actual.size
-        and routes.accepts(condition, actual[condition.character]) {
+        and routes.accepts(draft, condition, actual[condition.character]) {
       may_have(seen, condition.character, actual[condition.character])
-        and routes.is_open(seen, condition)
+        and routes.is_open(draft, seen, condition)
     }
   }
 

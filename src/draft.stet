@@ -4,11 +4,20 @@
 
 must only panic explicitly
 
-import ./amounts { Amount, Scale, is_unit }
+import ./amounts { Allowance, Amount, Scale, is_unit }
+import ./spans { Distance }
 
 // An observable feature, such as leaf shape, and the states that it can have. A measure or a count
-// has a scale in their place.
-pub data Character { name: Text, states: List<Text> = [], scale: Scale? = none }
+// has a scale in their place, and a measure may have an allowance.
+pub data Character {
+  name: Text,
+  states: List<Text> = [],
+  scale: Scale? = none,
+  allowance: Allowance? = none,
+}
+
+// How far what's observed of the character may be from its true value.
+pub fn Character.margin(self) -> Distance { @allowance?.distance else 0 }
 
 // Holds for a specimen whose character has any one of these states, or a value in any one of these
 // amounts.
@@ -34,6 +43,13 @@ pub type Draft {
   claim every character in @characters {
     (character.scale is none or character.states.size == 0)
       and if character.scale is some(:measure(unit)) { is_unit(unit) }
+  }
+
+  // Only a measure has an allowance, and it's in that measure's unit.
+  claim every character in @characters {
+    if character.allowance is some(allowance) {
+      character.scale is some(:measure(unit)) and unit == allowance.unit
+    }
   }
 
   // Every position refers to something, and no condition is impossible to meet.
@@ -79,6 +95,7 @@ pub type BadParts =
   | no_couplets
   | states_and_scale(character: Text)
   | bad_unit(character: Text, unit: Text)
+  | bad_allowance(character: Text, unit: Text)  // The unit is the one that it was read for.
   | bad_choice(couplet: Size, number: Int, choice: Size, slip: Slip)
 
 // What's wrong with a choice.
@@ -98,6 +115,8 @@ pub BadParts is Shown {
       :states_and_scale(character) =>
         "'{character}' is a measure or a count, so it can't have states"
       :bad_unit(character, unit) => "the unit '{unit}' of '{character}' isn't one word of letters"
+      :bad_allowance(character, unit) =>
+        "'{character}' has an allowance for a measure in {unit}, which it isn't"
       :bad_choice(_, number, choice, slip) =>
         "choice {choice + 1} of couplet {number} {describe(slip)}"
     }
@@ -182,6 +201,15 @@ pub fn Draft.new(
     }
   }
 
+  claim if fails :bad_allowance(name, unit) {
+    any character in old characters {
+      character.name == name
+        and character.allowance is some(allowance)
+        and allowance.unit == unit
+        and not (character.scale is some(:measure(own)) and own == unit)
+    }
+  }
+
   claim if fails :bad_choice(at, number, nth, slip) {
     (old couplets).get(at) is some(couplet)
       and couplet.number == number
@@ -191,6 +219,10 @@ pub fn Draft.new(
 
   if couplets.is_empty() { fail :no_couplets }
   for character in characters {
+    if character.allowance is some(allowance) and character.scale != Scale.measure(allowance.unit) {
+      fail :bad_allowance(character.name, allowance.unit)
+    }
+
     scale = character.scale else continue
     if not character.states.is_empty() { fail :states_and_scale(character.name) }
     if scale is :measure(unit) and not is_unit(unit) { fail :bad_unit(character.name, unit) }

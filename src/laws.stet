@@ -198,7 +198,7 @@ pub fn only_suggested_characters_help(start: Specimen, later: Specimen) -> Bool 
       0 <= condition.character < draft.characters.size
         and advice.is_asked(draft, start.seen, condition.character)
         and every value: Int {
-          if routes.accepts(condition, value)
+          if routes.accepts(draft, condition, value)
               and routes.may_have(start.seen, condition.character, value) {
             advice.is_possible(draft, start.seen, condition.character, value)
           }
@@ -207,8 +207,9 @@ pub fn only_suggested_characters_help(start: Specimen, later: Specimen) -> Bool 
   }
 
   prove every condition: Condition {
-    if advice.is_pending(draft, start.seen, condition) and routes.is_open(start.seen, condition) {
-      routes.is_open(later.seen, condition)
+    if advice.is_pending(draft, start.seen, condition)
+        and routes.is_open(draft, start.seen, condition) {
+      routes.is_open(draft, later.seen, condition)
     }
   }
 

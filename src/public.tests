@@ -1,7 +1,7 @@
 // Uses the library by its name, as another project does, so this can't compile if something that a
 // caller needs is private. model.tests does the same for the candidates and the suggestions.
 import keynav { BadObservation, BadParts, Character, Choice, Condition, Couplet, Defect, Draft }
-import keynav { Amount, BadAmount, Scale }
+import keynav { Allowance, Amount, BadAmount, Scale }
 import keynav { Flaws, Key, Lead, ParseError, Slip, Specimen }
 import random
 import ./model
@@ -177,6 +177,44 @@ test "a measure needs a word for its unit, and a measure or a count can't have s
   characters[0].scale = :measure("sq mm")
   expect verdict_on(characters, couplets, ["Small", "Spotted"])
     == "the unit 'sq mm' of 'body' isn't one word of letters"
+}
+
+// The beetles' characters, with an allowance for one of them.
+fn allowing(character: Size, text: Str, unit: Str) -> List<Character> {
+  var characters = beetle_characters()
+  characters[character].allowance = Allowance.read(text, unit)
+  characters
+}
+
+test "a caller can give a measure an allowance, and its bands allow for it too" {
+  couplets = beetle_couplets(asking_for(0, ["over 11"], :measure("mm")))
+  key = Key.check(Draft.new(allowing(0, "0.1 cm", "mm"), couplets, ["Small", "Large"]))
+  var beetle = Specimen.new(key)
+  bands = keynav.suggestions(beetle)[0].outcomes
+  expect bands.map(band => "{band.state} ({band.candidates_left})")
+    == ["under 6 (0)", "6 to 10 (1)", "over 10 to 12 (2)", "over 12 (1)"]
+  for band in bands {
+    beetle.observe("body", [band.state])
+    expect beetle.candidates().size == band.candidates_left
+  }
+
+  beetle.observe("body", ["10.5"])
+  expect beetle.candidates() == ["Small", "Large"]
+}
+
+fn verdict_on_allowance(character: Size, text: Str, unit: Str) -> Text {
+  characters = allowing(character, text, unit) catch e { return "{e}" }
+  verdict_on(characters, beetle_couplets(asking_for(1, ["2"], :count)), ["Small", "Spotted"])
+}
+
+test "a bad allowance among a key's parts is an error" {
+  expect verdict_on_allowance(0, "1", "mm") == "accepted"
+  expect verdict_on_allowance(0, "-1", "mm")
+    == "'-1' is refused: an allowance is one number, written like 0.2 or 1 mm"
+  for at, character in beetle_characters() {
+    expect verdict_on_allowance(at, each("0", "1"), "cm")
+      == "'{character.name}' has an allowance for a measure in cm, which it isn't"
+  }
 }
 
 fn outside(edit rng: random.Rng, size: Int) -> Int {

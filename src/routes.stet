@@ -3,9 +3,10 @@
 must only panic explicitly
 
 import ./draft { Choice, Condition, Draft, Lead }
-import ./spans { Span, is_in, is_in_any }
+import ./spans { Span, is_in_any, is_near }
 
-// The values that each observed character may have. A character that has no entry is unknown.
+// The values that each observed character may have. A character that has no entry is unknown. A
+// measure's are its readings as they were given, and any allowance is made when they're compared.
 pub type Observations = Map<Int, List<Span>>
 
 // The positions of some couplets, in the order that they're visited.
@@ -15,26 +16,36 @@ pub spec fn may_have(seen: Observations, character: Int, value: Int) -> Bool {
   if seen.get(character) is some(possible) { is_in_any(value, possible) } else { true }
 }
 
-// Whether a specimen meets the condition, if its character has this value.
-pub spec fn accepts(condition: Condition, value: Int) -> Bool {
-  condition.states.has(value) or any amount in condition.amounts { is_in(value, amount.span) }
+pub spec fn margin_of(draft: Draft, character: Int) -> Int {
+  if draft.characters.get(character) is some(declared) and declared.allowance is some(allowance) {
+    allowance.distance
+  } else {
+    0
+  }
+}
+
+// Whether a specimen may meet the condition, if its character is observed to have this value.
+pub spec fn accepts(draft: Draft, condition: Condition, value: Int) -> Bool {
+  condition.states.has(value) or any amount in condition.amounts {
+    is_near(value, amount.span, margin_of(draft, condition.character))
+  }
 }
 
 // Whether the condition shares a value with what has been seen.
-pub spec fn is_open(seen: Observations, condition: Condition) -> Bool {
+pub spec fn is_open(draft: Draft, seen: Observations, condition: Condition) -> Bool {
   any value: Int {
-    accepts(condition, value) and may_have(seen, condition.character, value)
+    accepts(draft, condition, value) and may_have(seen, condition.character, value)
   }
 }
 
 // Whether a specimen could meet each of the choice's conditions, for all that has been seen.
-pub spec fn is_allowed(seen: Observations, choice: Choice) -> Bool {
-  every condition in choice.conditions { is_open(seen, condition) }
+pub spec fn is_allowed(draft: Draft, seen: Observations, choice: Choice) -> Bool {
+  every condition in choice.conditions { is_open(draft, seen, condition) }
 }
 
 pub spec fn leads_on(draft: Draft, seen: Observations, from: Int, to: Int) -> Bool {
   0 <= from < draft.couplets.size and any choice in draft.couplets[from].choices {
-    is_allowed(seen, choice) and choice.lead is :couplet(next) and next == to
+    is_allowed(draft, seen, choice) and choice.lead is :couplet(next) and next == to
   }
 }
 
@@ -53,36 +64,48 @@ pub spec fn is_reachable(draft: Draft, seen: Observations, couplet: Int) -> Bool
 }
 
 // Suggestions take a sixth longer if this is left as a call.
-pub inline fn allows(seen: Observations, choice: Choice) -> Bool {
-  claim result == is_allowed(seen, choice)
+pub inline fn allows(draft: Draft, seen: Observations, choice: Choice) -> Bool {
+  proved require every condition in choice.conditions {
+    0 <= condition.character < draft.characters.size
+  }
 
-  choice.conditions.all(condition => may_meet(seen, condition))
+  claim result == is_allowed(draft, seen, choice)
+
+  choice.conditions.all(condition => may_meet(draft, seen, condition))
 }
 
-fn may_meet(seen: Observations, condition: Condition) -> Bool {
-  claim result == is_open(seen, condition)
+fn may_meet(draft: Draft, seen: Observations, condition: Condition) -> Bool {
+  proved require 0 <= condition.character < draft.characters.size
+  claim result == is_open(draft, seen, condition)
 
-  prove every amount in condition.amounts { accepts(condition, amount.span.first) }
+  prove every amount in condition.amounts { accepts(draft, condition, amount.span.first) }
   possible = seen.get(condition.character)
     else return not (condition.states.is_empty() and condition.amounts.is_empty())
-  shares_a_value(possible, condition)
+  shares_a_value(draft, possible, condition)
 }
 
-fn shares_a_value(possible: [Span], condition: Condition) -> Bool {
-  claim result == any value: Int { accepts(condition, value) and is_in_any(value, possible) }
+fn shares_a_value(draft: Draft, possible: [Span], condition: Condition) -> Bool {
+  proved require 0 <= condition.character < draft.characters.size
+  claim result == any value: Int {
+    accepts(draft, condition, value) and is_in_any(value, possible)
+  }
 
-  // Two spans that overlap share the later of their first values.
+  margin = draft.characters[condition.character].margin()
+
+  // If a span comes near enough to an amount, so does the first of its values that isn't too low.
   prove every amount in condition.amounts {
     every span in possible {
-      if span.overlaps(amount.span) {
-        accepts(condition, max(span.first, amount.span.first))
-          and is_in_any(max(span.first, amount.span.first), possible)
+      if span.widened(margin).overlaps(amount.span) {
+        accepts(draft, condition, max(span.first, amount.span.first - margin))
+          and is_in_any(max(span.first, amount.span.first - margin), possible)
       }
     }
   }
 
   condition.states.any(state => spans.has_value(possible, state))
-    or condition.amounts.any(amount => possible.any(span => span.overlaps(amount.span)))
+    or condition.amounts.any(
+      amount => possible.any(span => span.widened(margin).overlaps(amount.span))
+    )
 }
 
 // Returns a flag for each couplet, which is set if the observations allow a route to it. Each
@@ -102,7 +125,7 @@ pub fn reached(draft: Draft, seen: Observations) -> List<Bool> {
     invariant are_reachable(draft, seen, is_reached)
     invariant every couplet in 0..is_reached.size {
       if is_reached[couplet] and not waiting.has(couplet) {
-        are_followed(seen, draft.couplets[couplet].choices, is_reached)
+        are_followed(draft, seen, draft.couplets[couplet].choices, is_reached)
       }
     }
 
@@ -114,14 +137,14 @@ pub fn reached(draft: Draft, seen: Observations) -> List<Bool> {
       invariant is_reached.count(flag => not flag) + waiting.size == work_left
       invariant every couplet in waiting { couplet < is_reached.size and is_reached[couplet] }
       invariant are_reachable(draft, seen, is_reached)
-      invariant are_followed(seen, choices[..at], is_reached)
+      invariant are_followed(draft, seen, choices[..at], is_reached)
       invariant every couplet in 0..is_reached.size {
         if is_reached[couplet] and couplet != from and not waiting.has(couplet) {
-          are_followed(seen, draft.couplets[couplet].choices, is_reached)
+          are_followed(draft, seen, draft.couplets[couplet].choices, is_reached)
         }
       }
 
-      if choice.lead is :couplet(next) and not is_reached[next] and allows(seen, choice) {
+      if choice.lead is :couplet(next) and not is_reached[next] and allows(draft, seen, choice) {
         proof next_is_reachable(draft, seen, from, next)
         is_reached[next] = true
         waiting.push(next)
@@ -140,9 +163,14 @@ spec fn are_reachable(draft: Draft, seen: Observations, flags: [Bool]) -> Bool {
 }
 
 // Whether every couplet that one of these choices may lead to is flagged.
-pub spec fn are_followed(seen: Observations, choices: [Choice], flags: [Bool]) -> Bool {
+pub spec fn are_followed(
+  draft: Draft,
+  seen: Observations,
+  choices: [Choice],
+  flags: [Bool],
+) -> Bool {
   every choice in choices {
-    if choice.lead is :couplet(next) and is_allowed(seen, choice) {
+    if choice.lead is :couplet(next) and is_allowed(draft, seen, choice) {
       0 <= next < flags.size and flags[next]
     }
   }
@@ -169,7 +197,9 @@ pub proof fn next_is_reachable(draft: Draft, seen: Observations, from: Int, to: 
 pub proof fn nothing_is_missed(draft: Draft, seen: Observations, flags: [Bool]) {
   require flags.size == draft.couplets.size, flags[0]
   require every couplet in 0..flags.size {
-    if flags[couplet] { are_followed(seen, draft.couplets[couplet].choices, flags) }
+    if flags[couplet] {
+      are_followed(draft, seen, draft.couplets[couplet].choices, flags)
+    }
   }
 
   claim every couplet in 0..flags.size {

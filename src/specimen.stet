@@ -171,7 +171,7 @@ pub fn Specimen.candidates(self) -> List<Text> {
 pub spec fn is_dead_end(draft: Draft, seen: Observations, couplet: Int) -> Bool {
   0 <= couplet < draft.couplets.size
     and is_reachable(draft, seen, couplet)
-    and every choice in draft.couplets[couplet].choices { not is_allowed(seen, choice) }
+    and every choice in draft.couplets[couplet].choices { not is_allowed(draft, seen, choice) }
 }
 
 // The numbers of the couplets that the specimen may get to, but where it fits no choice. Either an
@@ -185,7 +185,8 @@ pub fn Specimen.dead_ends(self) -> List<Int> {
   is_reached = routes.reached(@key.draft, @seen)
   var numbers = List<Int>()
   for at, couplet in @key.draft.couplets {
-    if is_reached[at] and not couplet.choices.any(choice => routes.allows(@seen, choice)) {
+    if is_reached[at]
+        and not couplet.choices.any(choice => routes.allows(@key.draft, @seen, choice)) {
       numbers.push(couplet.number)
     }
   }
