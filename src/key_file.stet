@@ -2,14 +2,14 @@
 //
 //     character leaves: needles, broad
 //     character margin: lobed, toothed, smooth
-//     measure leaf length: cm
+//     measure leaf length: cm, within 0.2
 //
 //     1. leaves = needles -> Scots pine
 //        leaves = broad -> 2
 //     2. margin = lobed -> Oak
 //        margin = toothed, smooth; leaf length = 4 to 9 -> Beech
 import unicode
-import ./amounts { BadAmount }
+import ./amounts { Allowance, BadAmount }
 import ./draft { Character, Choice, Condition, Couplet, Draft, Lead }
 import ./names { is_number }
 
@@ -118,12 +118,25 @@ fn Reader.declare_measure(edit self, line: Int, declaration: Str) {
   name = names.tidy(before)
   @reserve_name(line, name)
 
-  unit = names.tidy(after)
+  (written_unit, rest) = after.cut(',')
+  unit = names.tidy(written_unit)
   if not amounts.is_unit(unit) {
     fail error_at(line, "'{unit}' can't be a unit, which is one word of letters")
   }
 
-  @characters.push(Character { name, scale: :measure(unit) })
+  allowance = if rest is some(text) { read_allowance(line, text.trim(), unit) } else { none }
+  @characters.push(Character { name, scale: :measure(unit), allowance })
+}
+
+// Reads what follows a measure's unit and its comma. An allowance of 0 is the same as none.
+fn read_allowance(line: Int, text: Str, unit: Str) -> Allowance? {
+  (word, number) = text.cut(' ')
+  if not word.equals_no_case_ascii("within") {
+    fail error_at(line, "expected 'within NUMBER' after the unit, but got '{text}'")
+  }
+
+  allowance = Allowance.read(number else "", unit) catch e { fail error_at(line, "{e}") }
+  if allowance.distance == 0 { none } else { allowance }
 }
 
 fn Reader.declare_states(edit self, line: Int, declaration: Str) {

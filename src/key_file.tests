@@ -1,4 +1,4 @@
-import ./amounts { Amount }
+import ./amounts { Allowance, Amount }
 
 const declarations = "character color: red, blue\ncharacter size: small, large\n"
 
@@ -171,6 +171,53 @@ test error_in_amounts {
   "legs = 6,8.0"  => "line 3: '6,8.0' is refused: a count has no decimal point"
   "legs = ?"      => "line 3: '?' is refused: an amount is written like 5, 3 to 8, under 3, over 8 or 8 or more"
   "legs = 6,"     => "line 3: '6,' is refused: an amount is written like 5, 3 to 8, under 3, over 8 or 8 or more"
+}
+
+fn key_with_unit(unit: Str) -> Text {
+  "# Willows\nmeasure leaf: {unit}\n1. leaf = under 3 -> Dwarf willow\nleaf = 3 or more -> Osier"
+}
+
+test "an allowance follows a measure's unit, in any case, spacing and unit" {
+  unit = each("cm, within 0.2", "cm,WITHIN 2MM", "cm ,\tWithin\u{a0} 0.002 m ")
+  expect parse(key_with_unit(unit)).characters
+    == [Character { name: "leaf", scale: :measure("cm"), allowance: Allowance.read("0.2", "cm") }]
+}
+
+test "an allowance of 0 is the same as none" {
+  expect parse(key_with_unit(each("cm, within 0", "cm, within 0.00 mm")))
+    == parse(key_with_unit("cm"))
+}
+
+fn error_in_unit(unit: Str) -> Text { error_in(key_with_unit(unit)) }
+
+test error_in_unit {
+  "cm within 2"             => "line 2: 'cm within 2' can't be a unit, which is one word of letters"
+  ", within 2"              => "line 2: '' can't be a unit, which is one word of letters"
+  "cm,"                     => "line 2: expected 'within NUMBER' after the unit, but got ''"
+  "cm, 0.2"                 => "line 2: expected 'within NUMBER' after the unit, but got '0.2'"
+  "cm, within2"             => "line 2: expected 'within NUMBER' after the unit, but got 'within2'"
+  "cm, mm, within 2"        => "line 2: expected 'within NUMBER' after the unit, but got 'mm, within 2'"
+  "cm, within 1 g"          => "line 2: '1 g' is refused: its unit isn't the measure's own, and doesn't convert to it"
+  "cm, within 0.0000000001" => "line 2: '0.0000000001' is refused: a measure can have 9 digits after the point in its own unit"
+}
+
+test "anything after 'within' but one number is refused" {
+  number = each("", "?", "0,2", "-1", "1 to 2", "2-2", "under 1", "1,", "1, within 2", "1 # ruler")
+  expect error_in_unit("cm, within {number}")
+    == "line 2: '{number}' is refused: an allowance is one number, written like 0.2 or 1 mm"
+}
+
+test "only a measure has an allowance, and other names can still have 'within' in them" {
+  choices = "1. hairs = 0 -> Osier\nhairs = 1 -> Sallow"
+  expect error_in("count hairs, within 1\n{choices}")
+    == "line 2: the character 'hairs' isn't declared"
+  expect error_in("count hairs: within 1\n{choices}")
+    == "line 1: 'hairs: within 1' can't be the name of a character"
+  expect parse("count pores, within 1 mm\ncharacter hairs: 0, 1, within 1\n{choices}").characters
+    == [
+      Character { name: "pores, within 1 mm", scale: :count },
+      Character { name: "hairs", states: ["0", "1", "within 1"] },
+    ]
 }
 
 test "a character with states can still be called count or measure" {
