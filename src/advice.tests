@@ -74,3 +74,24 @@ test "a measure with one band isn't offered, though its value isn't known" {
   found.observe("body", ["1 to 4"])
   expect suggestions(found).is_empty()
 }
+
+test "a band leaves what it said, even if its allowance reaches past 0 or the largest number" {
+  numbers: List<Text> = ["0.000000001", "0.000000002", "500000000", "999999999.999999998"]
+  for allowance in numbers + ["999999999.999999999"] {
+    for edge in numbers {
+      key = key_of("""
+        measure depth: m, within {allowance}
+        1. depth = 0 -> Duckweed
+           depth = under {edge} -> Reed
+           depth = {edge} -> Rush
+           depth = over {edge} to under 1000000000 -> Kelp
+           depth = 1000000000 or more -> Coral
+        """)
+      var plant = Specimen.new(key)
+      for band in suggestions(plant)[0].outcomes {
+        plant.observe("depth", [band.state])
+        expect plant.candidates().size == band.candidates_left and suggestions(plant).is_empty()
+      }
+    }
+  }
+}

@@ -1,8 +1,9 @@
 // Compares the library with the model, on keys that have a measure and a count too. The model
 // treats those as characters whose states are a few sample values, and has no ranges of its own.
 //
-// Amounts begin and end at whole numbers up to 4. So a count's samples are 0 to 5, and a measure's
-// go up in halves to 4.5, and the last of each stands for all that's over 4.
+// A key's amounts begin and end at whole numbers up to 4, so a count's samples are 0 to 5. An
+// allowance of 2 takes a measure's bands up to 6, so its samples go up in halves to 6.5. The last
+// of each stands for all that's over the one before.
 import keynav { Key, Outcome, Specimen, Suggestion }
 import random
 import ./model { ModelKey, States }
@@ -11,19 +12,35 @@ const characters: List<Text> = ["color", "length", "stamens"]
 
 fn samples(name: Str) -> List<Text> {
   match name {
-    "length" => List.filled_by(10, halves => "{F64(halves) / 2.0}")
+    "length" => List.filled_by(14, halves => "{F64(halves) / 2.0}")
     "stamens" => List.filled_by(6, count => "{count}")
     else => model.states
   }
 }
 
-// A measure takes one unbroken run, and the others take any of their values.
-fn random_values(edit rng: random.Rng, name: Str) -> List<Text> {
+// A measure takes one unbroken run, whose ends are whole numbers up to `limit`. The others take any
+// of their values.
+fn random_values(edit rng: random.Rng, name: Str, limit: Int) -> List<Text> {
   all = samples(name)
   if name != "length" { return model.some_of(edit rng, all) }
-  from = rng.below(all.size)
-  copy all[from..=from + rng.below(all.size - from)]
+  over_limit = 2 * limit + 1
+  from = rng.below(over_limit + 1)
+  to = from + rng.below(over_limit + 1 - from)
+  if to == over_limit { copy all[from..] } else { copy all[from..=to] }
 }
+
+// What the observations count as, if a length may be off by this many centimeters.
+fn widened(seen: States, allowance: Int) -> States {
+  var counted = copy seen
+  readings = seen.get("length") else return counted
+  counted["length"] = samples("length").filter(value => {
+    readings.any(reading => (length_of(reading) - length_of(value)).abs() <= F64(allowance))
+  })
+
+  counted
+}
+
+fn length_of(sample: Str) -> F64 { sample.to_float() else panic("a sample is a number") }
 
 fn random_key(edit rng: random.Rng) -> ModelKey {
   var key = model.random_key(edit rng)
@@ -31,7 +48,7 @@ fn random_key(edit rng: random.Rng) -> ModelKey {
     for edit choice in choices {
       choice.accepts = States()
       for name in model.some_of(edit rng, characters) {
-        choice.accepts[name] = random_values(edit rng, name)
+        choice.accepts[name] = random_values(edit rng, name, 4)
       }
     }
   }
@@ -87,7 +104,7 @@ fn typed(edit rng: random.Rng, name: Str, values: [Text]) -> List<Text> {
   })
 }
 
-fn text_of(edit rng: random.Rng, key: ModelKey) -> Text {
+fn text_of(edit rng: random.Rng, key: ModelKey, allowance: Int) -> Text {
   var written = copy key
   for edit choices in written {
     for edit choice in choices {
@@ -97,12 +114,21 @@ fn text_of(edit rng: random.Rng, key: ModelKey) -> Text {
     }
   }
 
-  model.text_of(written) + "measure length: cm\ncount stamens\n"
+  within = if allowance == 0 { "" } else { ", within {typed_length(edit rng, ["{allowance}"])}" }
+  model.text_of(written) + "measure length: cm{within}\ncount stamens\n"
 }
 
-// The longest unbroken runs of open values that fit the same open choices. A state is by itself.
-fn bands_of(key: ModelKey, seen: States, name: Str) -> List<List<Text>> {
-  wanted = model.model_answer(key, seen).taken.filter_map(choice => choice.accepts.get(name))
+fn with_values(seen: States, name: Str, values: [Text]) -> States {
+  var changed = copy seen
+  changed[name] = copy values
+  changed
+}
+
+// The longest unbroken runs of open values that fit the same open choices, once they're observed. A
+// state is by itself.
+fn bands_of(key: ModelKey, allowance: Int, seen: States, name: Str) -> List<List<Text>> {
+  taken = model.model_answer(key, widened(seen, allowance)).taken
+  wanted = taken.filter_map(choice => choice.accepts.get(name))
   var bands = List<List<Text>>(), fitted: List<Bool>? = none
   for value in samples(name) {
     if seen.has(name) and not seen[name].has(value) {
@@ -110,7 +136,8 @@ fn bands_of(key: ModelKey, seen: States, name: Str) -> List<List<Text>> {
       continue
     }
 
-    fits = wanted.map(values => values.has(value))
+    counted = widened(with_values(seen, name, [value]), allowance)
+    fits = wanted.map(values => values.any(one => counted[name].has(one)))
     if name == "color" or fitted != fits { bands.push([]) }
     bands[bands.size - 1].push(value)
     fitted = fits
@@ -119,20 +146,18 @@ fn bands_of(key: ModelKey, seen: States, name: Str) -> List<List<Text>> {
   bands
 }
 
-fn left_after(key: ModelKey, seen: States, name: Str, values: [Text]) -> Size {
-  var surer = copy seen
-  surer[name] = copy values
-  model.model_answer(key, surer).taxa.size
+fn left_after(key: ModelKey, allowance: Int, seen: States, name: Str, values: [Text]) -> Size {
+  model.model_answer(key, widened(with_values(seen, name, values), allowance)).taxa.size
 }
 
-fn model_advice(key: ModelKey, seen: States) -> List<Suggestion> {
-  now = model.model_answer(key, seen)
+fn model_advice(key: ModelKey, allowance: Int, seen: States) -> List<Suggestion> {
+  now = model.model_answer(key, widened(seen, allowance))
   var ranked = List<Suggestion>()
   for name in characters {
-    outcomes = bands_of(key, seen, name).map(band => {
-      candidates_left = left_after(key, seen, name, band)
+    outcomes = bands_of(key, allowance, seen, name).map(band => {
+      candidates_left = left_after(key, allowance, seen, name, band)
       for value in band {
-        expect left_after(key, seen, name, [value]) == candidates_left
+        expect left_after(key, allowance, seen, name, [value]) == candidates_left
       }
 
       Outcome { state: shown(name, band), candidates_left }
@@ -153,39 +178,50 @@ fn model_advice(key: ModelKey, seen: States) -> List<Suggestion> {
   ranked
 }
 
-test "candidates, dead ends and bands match the model, as amounts come and go" (seed: u64) {
+// Observations begin and end at whole numbers up to `limit`.
+fn expect_the_models_answers(seed: u64, allowance: Int, limit: Int) {
   var rng = random.new(seed)
   plain = random_key(edit rng)
-  key = Key.check(keynav.parse(text_of(edit rng, plain)))
+  key = Key.check(keynav.parse(text_of(edit rng, plain, allowance)))
   var found = Specimen.new(key), seen = States()
   for _ in 0..8 {
-    expect found.candidates() == model.model_candidates(plain, seen)
-    expect found.dead_ends() == model.model_dead_ends(plain, seen)
-    expect keynav.suggestions(found) == model_advice(plain, seen)
+    expect found.candidates() == model.model_candidates(plain, widened(seen, allowance))
+    expect found.dead_ends() == model.model_dead_ends(plain, widened(seen, allowance))
+    expect keynav.suggestions(found) == model_advice(plain, allowance, seen)
 
     name = characters[rng.below(characters.size)]
     if rng.below(4) == 0 {
       found.forget(name)
       _ = seen.swap_remove(name)
     } else {
-      seen[name] = random_values(edit rng, name)
+      seen[name] = random_values(edit rng, name, limit)
       found.observe(name, typed(edit rng, name, seen[name]))
     }
   }
+}
+
+test "candidates, dead ends and bands match the model, as amounts come and go" (seed: u64) {
+  expect_the_models_answers(seed, allowance: 0, limit: 4)
+}
+
+test "they match it too if the measure has an allowance" (seed: u64, is_wide: Bool) {
+  expect_the_models_answers(seed, allowance: if is_wide { 2 } else { 1 }, limit: 6)
 }
 
 // Unlike the samples, these lengths may be as close to the end of a range as can be written.
 test "any length gives the candidates of the sample that stands for it" (seed: u64) {
   var rng = random.new(seed)
   plain = random_key(edit rng)
-  key = Key.check(keynav.parse(text_of(edit rng, plain)))
-  var found = Specimen.new(key)
-  for whole in [0, 1, 2, 3, 4, 5, 999_999_999] {
-    for fraction in [1, 1 + rng.below(999_999_999), 999_999_999] {
-      found.observe("length", ["{whole}.{fraction.zero_pad(9)}"])
-      var seen = States()
-      seen["length"] = ["{min(whole, 4)}.5"]
-      expect found.candidates() == model.model_candidates(plain, seen)
+  for allowance in 0..=2 {
+    key = Key.check(keynav.parse(text_of(edit rng, plain, allowance)))
+    var found = Specimen.new(key)
+    for whole in [0, 1, 2, 3, 4, 5, 6, 999_999_999] {
+      seen = with_values(States(), "length", ["{min(whole, 6)}.5"])
+      expected = model.model_candidates(plain, widened(seen, allowance))
+      for fraction in [1, 1 + rng.below(999_999_999), 999_999_999] {
+        found.observe("length", ["{whole}.{fraction.zero_pad(9)}"])
+        expect found.candidates() == expected
+      }
     }
   }
 }
