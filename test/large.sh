@@ -51,3 +51,14 @@ test "$(tail -n 1 out)" = '  length in cm: 14999.9 to under 15000 (1), 15000 (1)
 ruler 2000 > ruler.key
 "$PROGRAM" identify ruler.key > out
 test "$(tail -n 1 out | tr ',' '\n' | grep -c ' (1)$')" = 2001
+
+# The same keys, where a reading may be off by a quarter of a band.
+ruler 200000 | sed '1s/$/, within 0.25 mm/' > ruler.key
+"$PROGRAM" identify ruler.key 'length=149.9995-150 m' > out
+test "$(head -n 1 out)" = 'Candidates (2 of 200001):'
+test "$(tail -n 1 out)" = '  length in cm: 14999.95 to under 14999.975 (1), 14999.975 to 15000 (2)'
+
+ruler 2000 | sed '1s/$/, within 0.25 mm/' > ruler.key
+"$PROGRAM" identify ruler.key > out
+test "$(tail -n 1 out | tr ',' '\n' | grep -c ' (1)$')" = 2001
+test "$(tail -n 1 out | tr ',' '\n' | grep -c ' (2)$')" = 2000
