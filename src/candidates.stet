@@ -97,6 +97,47 @@ pub proof fn doubt_keeps_routes(draft: Draft, sharp: Observations, vague: Observ
   }
 }
 
+// Whether the drafts are the same, except that `lenient` may have higher allowances.
+pub spec fn is_no_stricter(lenient: Draft, strict: Draft) -> Bool {
+  lenient.couplets == strict.couplets
+    and lenient.taxa == strict.taxa
+    and lenient.characters.size == strict.characters.size
+    and every at, declared in strict.characters {
+      lenient.characters[at].name == declared.name
+        and lenient.characters[at].states == declared.states
+        and lenient.characters[at].scale == declared.scale
+        and routes.margin_of(lenient, at) >= routes.margin_of(strict, at)
+    }
+}
+
+// Raising allowances never removes a candidate.
+pub proof fn leniency_keeps_candidates(strict: Draft, lenient: Draft, seen: Observations) {
+  require is_no_stricter(lenient, strict)
+  claim every taxon in 0..strict.taxa.size {
+    if is_candidate(strict, seen, taxon) { is_candidate(lenient, seen, taxon) }
+  }
+
+  prove every condition: Condition {
+    every value: Int {
+      if routes.accepts(strict, condition, value) { routes.accepts(lenient, condition, value) }
+    }
+  }
+
+  prove every choice: Choice {
+    if is_allowed(strict, seen, choice) { is_allowed(lenient, seen, choice) }
+  }
+
+  prove every couplet in 0..strict.couplets.size {
+    every route: Route {
+      if is_route_to(strict, seen, route, couplet) { is_route_to(lenient, seen, route, couplet) }
+    }
+  }
+
+  prove every couplet in 0..strict.couplets.size {
+    if is_reachable(strict, seen, couplet) { is_reachable(lenient, seen, couplet) }
+  }
+}
+
 pub proof fn same_positions(draft: Draft, one: Observations, other: Observations) {
   require every taxon in 0..draft.taxa.size {
     is_candidate(draft, one, taxon) == is_candidate(draft, other, taxon)
@@ -143,6 +184,12 @@ pub proof fn open_choices_keep_candidates(draft: Draft, seen: Observations, late
   routes.nothing_is_missed(draft, seen, in_both)
 }
 
+// Whether the condition is true of a specimen that really has this value. No allowance is made.
+spec fn holds_for(condition: Condition, actual: Int) -> Bool {
+  condition.states.has(actual)
+    or any amount in condition.amounts { amount.span.first <= actual <= amount.span.last }
+}
+
 // Whether someone who knew each of a specimen's `actual` values could follow the key by hand from
 // this couplet to the taxon, in at most this many steps. It shares no definition with the search.
 pub spec fn keys_out(draft: Draft, actual: [Int], from: Int, taxon: Int, steps: Int) -> Bool {
@@ -150,10 +197,7 @@ pub spec fn keys_out(draft: Draft, actual: [Int], from: Int, taxon: Int, steps: 
 
   steps > 0 and 0 <= from < draft.couplets.size and any choice in draft.couplets[from].choices {
     (every condition in choice.conditions {
-      0 <= condition.character < actual.size
-        and (condition.states.has(actual[condition.character]) or any amount in condition.amounts {
-          amount.span.first <= actual[condition.character] <= amount.span.last
-        })
+      0 <= condition.character < actual.size and holds_for(condition, actual[condition.character])
     })
       and match choice.lead {
         :taxon(named) => named == taxon
@@ -162,11 +206,13 @@ pub spec fn keys_out(draft: Draft, actual: [Int], from: Int, taxon: Int, steps: 
   }
 }
 
-// Whether no observation rules out the value that the specimen really has.
-pub spec fn is_truthful(seen: Observations, actual: [Int]) -> Bool {
+// Whether each observation has the value that the specimen really has, or is within its allowance.
+pub spec fn is_truthful(draft: Draft, seen: Observations, actual: [Int]) -> Bool {
   every character, possible in seen {
-    0 <= character < actual.size
-      and any span in possible { span.first <= actual[character] <= span.last }
+    margin = routes.margin_of(draft, character)
+    0 <= character < actual.size and any span in possible {
+      span.first - margin <= actual[character] <= span.last + margin
+    }
   }
 }
 
@@ -178,7 +224,7 @@ pub proof fn true_taxon_is_kept(
   taxon: Size,
   steps: Int,
 ) {
-  require is_truthful(seen, actual), keys_out(draft, actual, 0, taxon, steps)
+  require is_truthful(draft, seen, actual), keys_out(draft, actual, 0, taxon, steps)
   claim taxon < draft.taxa.size and flags(draft, seen)[taxon]
 
   routes.start_is_reachable(draft, seen)
@@ -193,17 +239,19 @@ proof fn keying_out_finds_a_candidate(
   taxon: Int,
   steps: Int,
 ) {
-  require is_truthful(seen, actual), is_reachable(draft, seen, from)
+  require is_truthful(draft, seen, actual), is_reachable(draft, seen, from)
   require keys_out(draft, actual, from, taxon, steps)
   claim taxon < draft.taxa.size and is_candidate(draft, seen, taxon)
   decreases max(steps, 0)
 
   prove every condition: Condition {
     if 0 <= condition.character < actual.size
-        and routes.accepts(draft, condition, actual[condition.character]) {
-      may_have(seen, condition.character, actual[condition.character])
-        and routes.is_open(draft, seen, condition)
+        and holds_for(condition, actual[condition.character])
+        and (condition.states.size == 0 or routes.margin_of(draft, condition.character) == 0) {
+      routes.is_open(draft, seen, condition)
     }
+  } by {
+    true_condition_is_open(draft, seen, actual, condition)
   }
 
   prove every next in 0..draft.couplets.size {
@@ -213,5 +261,32 @@ proof fn keying_out_finds_a_candidate(
   } by {
     routes.next_is_reachable(draft, seen, from, next)
     keying_out_finds_a_candidate(draft, seen, actual, next, taxon, steps - 1)
+  }
+}
+
+proof fn true_condition_is_open(
+  draft: Draft,
+  seen: Observations,
+  actual: [Int],
+  condition: Condition,
+) {
+  require is_truthful(draft, seen, actual), 0 <= condition.character < actual.size
+  require holds_for(condition, actual[condition.character])
+  require condition.states.size == 0 or routes.margin_of(draft, condition.character) == 0
+  claim routes.is_open(draft, seen, condition)
+
+  spec value = actual[condition.character]
+  if seen.get(condition.character) is some(possible) {
+    spec margin = routes.margin_of(draft, condition.character)
+
+    // Of the readings that were given, the nearest to the true value meets the condition.
+    prove every span in possible {
+      if span.first - margin <= value <= span.last + margin {
+        routes.accepts(draft, condition, min(max(value, span.first), span.last))
+          and may_have(seen, condition.character, min(max(value, span.first), span.last))
+      }
+    }
+  } else {
+    prove routes.accepts(draft, condition, value)
   }
 }

@@ -83,11 +83,16 @@ fn keeps_candidates(sure: Specimen, unsure: Specimen) -> Bool {
 
 pub data Observation { character: Text, states: List<Text> }
 
-// Whether the states or amounts that were typed include the value that the specimen really has.
+// Whether the states or amounts that were typed include the value that the specimen really has, or
+// a reading that's within the character's allowance of it.
 pub spec fn is_true_of(draft: Draft, actual: [Int], typed: Observation) -> Bool {
   every position, declared in draft.characters {
     if names.same(declared.name, typed.character) {
-      position < actual.size and includes(declared, typed.states, actual[position])
+      leeway = if declared.allowance is some(allowance) { allowance.distance } else { 0 }
+      position < actual.size and any reading: Int {
+        includes(declared, typed.states, reading)
+          and actual[position] - leeway <= reading <= actual[position] + leeway
+      }
     }
   }
 }
@@ -106,13 +111,41 @@ pub fn true_taxon_is_listed(
 
   var found = Specimen.new(key)
   for typed in observations {
-    invariant identical(found.key, key) and is_truthful(found.seen, actual)
+    invariant identical(found.key, key) and is_truthful(key.draft, found.seen, actual)
 
     found.observe(typed.character, typed.states)
   }
 
   proof candidates.true_taxon_is_kept(key.draft, found.seen, actual, taxon, steps)
   found.candidates().has(key.draft.taxa[taxon])
+}
+
+// Raising any of a key's allowances keeps every candidate, and the same observations are accepted.
+pub fn higher_allowances_keep_candidates(
+  strict: Key,
+  lenient: Key,
+  observations: [Observation],
+) -> Bool {
+  proved require candidates.is_no_stricter(lenient.draft, strict.draft)
+  claim result
+
+  var sure = Specimen.new(strict), unsure = Specimen.new(lenient)
+  for typed in observations {
+    invariant identical(sure.key, strict) and identical(unsure.key, lenient)
+    invariant is_no_surer(unsure.seen, sure.seen)
+
+    if is_accepted(edit sure, typed) != is_accepted(edit unsure, typed) { return false }
+  }
+
+  proof candidates.leniency_keeps_candidates(strict.draft, lenient.draft, sure.seen)
+  proof candidates.doubt_keeps_candidates(lenient.draft, sure.seen, unsure.seen)
+  kept = unsure.candidates()
+  sure.candidates().all(taxon => kept.has(taxon))
+}
+
+fn is_accepted(edit found: Specimen, typed: Observation) -> Bool {
+  found.observe(typed.character, typed.states) catch _ { return false }
+  true
 }
 
 // Any observation that's suggested can be made, and then leaves as many candidates as was promised.

@@ -36,3 +36,23 @@ test "each law applies to measures and counts" {
   goat_willow = [Amount.read("7", :measure("cm")).span.first, 2, 0]
   expect true_taxon_is_listed(key, [typed], goat_willow, 4, 3)
 }
+
+fn willows_within(allowance: Str) -> Key {
+  Key.check(key_file.parse(willows.utf8_lossy().replace(": cm\n", ": cm, within {allowance}\n")))
+}
+
+test "each law applies to a measure with an allowance" {
+  key = willows_within("0.2")
+  var willow = Specimen.new(key)
+  expect wider_amounts_keep_candidates(willow, "leaf length", ["80 mm"], ["7 to 9"])
+  expect advice_comes_true(willow, 1, 0) and advice_holds_within_a_band(willow, 1, 1, "29 mm")
+
+  // The leaf reads 2.9 cm, and is really 3.05.
+  typed = Observation { character: "leaf length", states: ["2.9"] }
+  grey_willow = [Amount.read("3.05", :measure("cm")).span.first, 2, 0]
+  expect true_taxon_is_listed(key, [typed], grey_willow, 3, 3)
+
+  refused = Observation { character: "leaf length", states: ["2,9"] }
+  expect higher_allowances_keep_candidates(willows_within("0"), key, [typed, refused])
+  expect higher_allowances_keep_candidates(key, willows_within("1 m"), [typed])
+}
