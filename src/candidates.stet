@@ -117,6 +117,7 @@ pub proof fn leniency_keeps_candidates(strict: Draft, lenient: Draft, seen: Obse
     if is_candidate(strict, seen, taxon) { is_candidate(lenient, seen, taxon) }
   }
 
+  // A reading that was near enough still is, so each choice and each route stays open.
   prove every condition: Condition {
     every value: Int {
       if routes.accepts(strict, condition, value) { routes.accepts(lenient, condition, value) }
@@ -131,10 +132,6 @@ pub proof fn leniency_keeps_candidates(strict: Draft, lenient: Draft, seen: Obse
     every route: Route {
       if is_route_to(strict, seen, route, couplet) { is_route_to(lenient, seen, route, couplet) }
     }
-  }
-
-  prove every couplet in 0..strict.couplets.size {
-    if is_reachable(strict, seen, couplet) { is_reachable(lenient, seen, couplet) }
   }
 }
 

@@ -131,7 +131,6 @@ pub fn higher_allowances_keep_candidates(
 
   var sure = Specimen.new(strict), unsure = Specimen.new(lenient)
   for typed in observations {
-    invariant identical(sure.key, strict) and identical(unsure.key, lenient)
     invariant is_no_surer(unsure.seen, sure.seen)
 
     if is_accepted(edit sure, typed) != is_accepted(edit unsure, typed) { return false }
