@@ -32,7 +32,6 @@
 - An amount's words have spaces around them, so `3to8` and `over3` are refused. A number has ASCII digits on both sides of any point, so `.5` and `5.` are refused. Leading zeros don't matter, and a comma always means "or", so the count `1,000` is 1 or 0.
 - Units are compared as names are, so `MM` is `mm`. A suggestion shows the unit as it was declared.
 - A count's amounts may overlap, and be in any order. If one is bad, the message quotes them all.
-- A measure's allowance makes each amount that I observe reach that much further at each end, but never below 0. An end that's left out stays left out, unless it would go below 0.
 - The bands of a measure with an allowance are readings, and not true values, so that rule 6 holds. With `within 0.2`, choices that part at 3 give the bands `under 2.8`, `2.8 to under 3.2` and `3.2 or more`.
 - An allowance follows a comma, and `within` has a space after it, so `cm within 2` and `cm, within2` are refused. So is a range that has just one value, such as `2 to 2`.
 - Only a measure's line is searched for an allowance, since other names can have such words in them. `count stamens, within 1` declares a count with that whole name, so a choice about `stamens` is refused. After a character's states, `within 1` is one more state.

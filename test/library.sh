@@ -24,6 +24,9 @@ fn main() {
   show_by_hand(:taxon(-1))
   show_measured("7 to 11")
   show_measured("11 to 7")
+  show_with_allowance("0.05 cm")
+  show_with_allowance("0")
+  show_with_allowance("-1")
 
   // Another project can compare two drafts.
   Console.print("{keynav.parse(trees.utf8_lossy()) == keynav.parse(trees.utf8_lossy())}")
@@ -49,5 +52,8 @@ choice 2 of couplet 1 leads to the couplet at position 5, which the key doesn't 
 choice 2 of couplet 1 leads to the taxon at position -1, which the key doesn't have
 Lesser beetle
 '11 to 7' is refused: an amount has to fit some value
+Lesser or Greater
+Lesser
+'-1' is refused: an allowance is one number, written like 0.2 or 1 mm
 true
 END
