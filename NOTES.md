@@ -1,7 +1,7 @@
 # Notes
 
 ## Open questions
-- Should a measure with an allowance be suggested again, once it has one reading? The ticket doesn't speak of suggestions. For now its bands cover just the readings that I gave, and not all that they count as. So after `2.9` it isn't suggested, and I may be told that no further observation can tell the candidates apart, though a second reading of `2.7` would.
+None.
 
 ## Rules that must always hold
 1. A taxon that fits what I observed is never left out of the answer. So if what I give includes the specimen's true states and values, its taxon is listed. For a measure with an allowance, it's enough that my reading is within that of the true value.
@@ -33,6 +33,7 @@
 - Units are compared as names are, so `MM` is `mm`. A suggestion shows the unit as it was declared.
 - A count's amounts may overlap, and be in any order. If one is bad, the message quotes them all.
 - The bands of a measure with an allowance are readings, and not true values, so that rule 6 holds. With `within 0.2`, choices that part at 3 give the bands `under 2.8`, `2.8 to under 3.2` and `3.2 or more`.
+- Bands cover just the readings that I gave, and not all that they count as. So a measure isn't suggested after `2.9`, and I may be told that no further observation can tell the candidates apart, though a reading of `2.7` would. Measuring again changes an observation, and isn't a further one.
 - An allowance follows a comma, and `within` has a space after it, so `cm within 2` and `cm, within2` are refused. So is a range that has just one value, such as `2 to 2`.
 - Only a measure's line is searched for an allowance, since other names can have such words in them. `count stamens, within 1` declares a count with that whole name, so a choice about `stamens` is refused. After a character's states, `within 1` is one more state.
 - The command refuses two observations of one character. In the library, the later one replaces the earlier.
