@@ -217,6 +217,29 @@ test "a bad allowance among a key's parts is an error" {
   }
 }
 
+// The candidates for a body of 11, where the measure, its amounts and its allowance each name a
+// unit.
+fn beetles_of_11(own: Str, of_amounts: Str, of_allowance: Str) -> List<Text> {
+  exact =
+    keynav.parse("measure body: {of_amounts}\n1. body = 7-11 -> Lesser\nbody = over 11 -> Greater")
+  allowance = Allowance.read("0.5", of_allowance)
+  body = Character { name: "body", scale: Scale.measure(own), allowance }
+  key = Key.check(Draft.new([body], exact.couplets, exact.taxa))
+  var beetle = Specimen.new(key)
+  beetle.observe("body", ["11"])
+  beetle.candidates()
+}
+
+test "an allowance that was read for MM fits a measure in mm, and one for cm doesn't" {
+  expect beetles_of_11("mm", "mm", "cm") fails BadParts.bad_allowance("body", "cm")
+  expect beetles_of_11("mm", "mm", "MM") == ["Lesser", "Greater"]
+}
+
+test "amounts that were read for MM fit a measure in mm, and those for cm don't" {
+  expect beetles_of_11("mm", "cm", "mm") fails BadParts.bad_choice(0, 1, 0, :wrong_scale("body"))
+  expect beetles_of_11("mm", "MM", "mm") == ["Lesser", "Greater"]
+}
+
 fn outside(edit rng: random.Rng, size: Int) -> Int {
   [size, size + 1 + rng.below(9), Int.max_value(), -1, Int.min_value()][rng.below(5)]
 }
