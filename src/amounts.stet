@@ -16,6 +16,19 @@ const largest_number = endless / 2
 // How a character that has no states is observed.
 pub type Scale = count | measure(unit: Text)
 
+// Whether this is the scale of a measure in that unit, however either is spelled.
+pub spec fn is_measure_in(scale: Scale?, unit: Str) -> Bool {
+  scale is some(:measure(own)) and names.same(own, unit)
+}
+
+// Whether values that were read for `read_for` mean the same on this scale.
+pub spec fn is_same_scale(scale: Scale?, read_for: Scale) -> Bool {
+  match read_for {
+    :count => scale is some(:count)
+    :measure(unit) => is_measure_in(scale, unit)
+  }
+}
+
 // It keeps its scale, so that it can't be used for a character whose values mean something else.
 pub type Amount { pub readonly scale: Scale, pub readonly span: Span }
 

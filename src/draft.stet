@@ -4,7 +4,7 @@
 
 must only panic explicitly
 
-import ./amounts { Allowance, Amount, Scale, is_unit }
+import ./amounts { Allowance, Amount, Scale, is_measure_in, is_same_scale, is_unit }
 import ./spans { Distance }
 
 // An observable feature, such as leaf shape, and the states that it can have. A measure or a count
@@ -47,9 +47,7 @@ pub type Draft {
 
   // Only a measure has an allowance, and it's in that measure's unit.
   claim every character in @characters {
-    if character.allowance is some(allowance) {
-      character.scale is some(:measure(unit)) and unit == allowance.unit
-    }
+    if character.allowance is some(allowance) { is_measure_in(character.scale, allowance.unit) }
   }
 
   // Every position refers to something, and no condition is impossible to meet.
@@ -80,7 +78,7 @@ pub type Draft {
       every condition in choice.conditions {
         every amount in condition.amounts {
           @characters.get(condition.character) is some(character)
-            and character.scale == amount.scale
+            and is_same_scale(character.scale, amount.scale)
             and (amount.scale is :count or condition.amounts.size == 1)
         }
       }
@@ -164,7 +162,7 @@ spec fn has_slip(
     :wrong_scale(name) => any condition in choice.conditions {
       characters.get(condition.character) is some(character)
         and character.name == name
-        and any amount in condition.amounts { character.scale != amount.scale }
+        and any amount in condition.amounts { not is_same_scale(character.scale, amount.scale) }
     }
     :several_amounts(name) => any condition in choice.conditions {
       characters.get(condition.character) is some(character)
@@ -206,7 +204,7 @@ pub fn Draft.new(
       character.name == name
         and character.allowance is some(allowance)
         and allowance.unit == unit
-        and not (character.scale is some(:measure(own)) and own == unit)
+        and not is_measure_in(character.scale, unit)
     }
   }
 
