@@ -29,6 +29,16 @@ pub spec fn is_same_scale(scale: Scale?, read_for: Scale) -> Bool {
   }
 }
 
+// Whether values that were read for `read_for` can be used on this scale.
+pub fn takes_values(scale: Scale?, read_for: Scale) -> Bool {
+  claim result == is_same_scale(scale, read_for)
+
+  if scale == read_for { return true }  // This is much quicker than comparing names.
+  scale is some(:measure(own))
+    and read_for is :measure(unit)
+    and names.identity(own) == names.identity(unit)
+}
+
 // It keeps its scale, so that it can't be used for a character whose values mean something else.
 pub type Amount { pub readonly scale: Scale, pub readonly span: Span }
 

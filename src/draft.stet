@@ -217,7 +217,8 @@ pub fn Draft.new(
 
   if couplets.is_empty() { fail :no_couplets }
   for character in characters {
-    if character.allowance is some(allowance) and character.scale != Scale.measure(allowance.unit) {
+    if character.allowance is some(allowance)
+        and not amounts.takes_values(character.scale, :measure(allowance.unit)) {
       fail :bad_allowance(character.name, allowance.unit)
     }
 
@@ -254,7 +255,7 @@ fn find_slip(
       if not (0 <= state < character.states.size) { return :no_such_state(character.name, state) }
     }
 
-    if condition.amounts.any(amount => character.scale != amount.scale) {
+    if condition.amounts.any(amount => not amounts.takes_values(character.scale, amount.scale)) {
       return :wrong_scale(character.name)
     }
 
