@@ -130,6 +130,21 @@ test "a remark after a taxon doesn't become part of its name" with scenarios {
   })
 }
 
+test "a condition after the arrow doesn't become part of the taxon" with scenarios {
+  with_tool(() => {
+    write_file("k", key_with_leads("Robin; color = red", "Wren", "Jay"))
+    expect run_command("identify k size=small color=blue") == needs_quotes(3, "Robin; color = red")
+  })
+}
+
+test "a taxon in quotes can have a ; or an =" with scenarios {
+  with_tool(() => {
+    willow = "Salix cinerea (= S. aquatica); gray willow"
+    write_file("k", key_with_leads("\"{willow}\"", "Wren", "Jay"))
+    expect run_command("identify k size=small") == printed(["Candidates (1 of 3):", "  {willow}"])
+  })
+}
+
 test "a taxon in quotes can have a digit or a #" with scenarios {
   with_tool(() => {
     write_file("k", key_with_leads(`"Species 2"`, `"Carex sp. #2"`, "Jay"))
