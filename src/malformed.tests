@@ -144,6 +144,22 @@ test "a remark after any lead changes nothing, or is refused" (seed: u64) {
   }
 }
 
+test "a condition that strays past the arrow still counts, or is refused" (seed: u64) {
+  var rng = random.new(seed)
+  lines = key_lines(edit rng)
+  for at, line in lines {
+    (conditions, some(lead)) = line.cut_text(" -> ") else continue
+    (kept, some(strayed)) = conditions.cut_last(';') else continue
+    quote = if lead.to_int() is none and rng.below(2) == 0 { "\"" } else { "" }
+    start = "{kept} -> {quote}{lead}{quote}"
+
+    // It may have lost its semicolon, or its character's name.
+    expect_the_same_key_or_a_refusal(lines, at, "{start};{strayed}")
+    expect_the_same_key_or_a_refusal(lines, at, "{start}{stray_marks(edit rng)}{strayed}")
+    expect_the_same_key_or_a_refusal(lines, at, "{start};{try strayed.cut('=').1}")
+  }
+}
+
 fn taxa_with_lead(lead: Str) -> List<Text> {
   key_file.parse("character a: x, y\n1. a = x -> {lead}\na = y -> {lead}").taxa
 }
