@@ -228,8 +228,8 @@ fn Reader.read_lead(edit self, line: Int, text: Str) -> Lead {
     return :couplet(next)
   }
 
-  // Otherwise "2a" or "go to 2" would become a taxon and cut routes short, and "Oak # rare" would
-  // become a second oak.
+  // Otherwise "2a" or "go to 2" would become a taxon and cut routes short, "Oak # rare" would
+  // become a second oak, and "Robin; color = red" would lose its condition.
   if unquoted(text) is none and needs_quotes(text) {
     fail error_at(line, "'{text}' isn't a couplet number; if it's a taxon, put it in double quotes")
   }
@@ -244,7 +244,9 @@ fn Reader.read_lead(edit self, line: Int, text: Str) -> Lead {
   :taxon(taxon)
 }
 
-fn needs_quotes(taxon: Str) -> Bool { taxon.has('#') or taxon.chars.any(unicode.is_digit) }
+fn needs_quotes(taxon: Str) -> Bool {
+  taxon.chars.any(char => char is '#' | ';' | '=' or unicode.is_digit(char))
+}
 
 fn unquoted(text: Str) -> Str? {
   inside = try (try text.strip_prefix("\"")).strip_suffix("\"")

@@ -164,11 +164,13 @@ fn taxa_with_lead(lead: Str) -> List<Text> {
   key_file.parse("character a: x, y\n1. a = x -> {lead}\na = y -> {lead}").taxa
 }
 
-// Otherwise refusing every lead would pass the two tests above.
-test "a taxon with no digit or # needs no quotes, and one in quotes can have either" (seed: u64) {
+// Otherwise refusing every lead would pass the three tests above.
+test "a taxon with no digit, #, ; or = needs no quotes, and one in quotes can have any" (
+  seed: u64,
+) {
   var rng = random.new(seed)
   name = "Elm{stray_marks(edit rng)}{stray_words(edit rng)}".replace("\"", "").replace("->", "")
-  plain = name.replace("#", "x")
+  plain = name.replace("#", "x").replace(";", "x").replace("=", "x")
   expect taxa_with_lead(plain) == [names.tidy(plain)]
 
   numbered = "{name} #{in_script("12", zeros[rng.below(zeros.size)])}"
