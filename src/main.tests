@@ -503,6 +503,59 @@ test "a bad amount is quoted as it was written, in an observation or a key" with
   })
 }
 
+const eggs = "count eggs\n1. eggs = under 500 -> Few\n   eggs = 500 or more -> Many\n"
+const no_thousands = `is refused: a count has no commas in it, so write 1200, or 1, 200 for "or"`
+
+test "a count with a comma for thousands is refused in an observation" with scenarios {
+  with_tool(() => {
+    write_file("k", eggs)
+    expect run_command("identify k eggs=1,200")
+      == failure(2, ["for 'eggs', '1,200' {no_thousands}"])
+  })
+}
+
+test "a count with a comma for thousands is refused in a key" with scenarios {
+  with_tool(() => {
+    write_file("k", "count eggs\n1. eggs = under 1000 -> Few\n   eggs = 1,000 or more -> Many\n")
+    expect run_command("check k") == failure(1, ["k: line 3: '1,000 or more' {no_thousands}"])
+  })
+}
+
+test "a comma between digits doesn't cut a declared state in two" with scenarios {
+  with_tool(() => {
+    write_file(
+      "k",
+      """
+        count eggs
+        character length: 1,5 mm, 2 mm
+        1. length = 1,5 mm -> Short
+           length = 2 mm -> Long
+        """,
+    )
+    expect run_command("check k") == failure(1, [
+      "k: line 2: '1,5 mm, 2 mm' has a comma between digits; "
+        + "write 1.5 or 1200 for one state, or 1, 5 for two",
+    ])
+  })
+}
+
+test "any other comma between digits means or" with scenarios {
+  with_tool(() => {
+    write_file(
+      "k",
+      """
+        count eggs
+        character size: 100, 200, 300
+        1. eggs = 1,40; size = 200,300 -> Few
+           eggs = 100, 200 -> Some
+           eggs = 500 or more -> Many
+        """,
+    )
+    expect run_command("identify k 'eggs=2,40, 1200' size=100,200 --suggest 0")
+      == printed(["Candidates (2 of 3):", "  Few", "  Many"])
+  })
+}
+
 fn write_willows_within(allowance: Str) {
   write_file("k", willows.utf8_lossy().replace(": cm\n", ": cm, within {allowance}\n"))
 }
