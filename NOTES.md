@@ -1,7 +1,7 @@
 # Notes
 
 ## Open questions
-None.
+- Does the rule about a comma between digits, in a declaration of states, cover the character's name too? For now it covers just the states, since a name is never split at a comma. So `character veins 2,3: fused, free` is accepted.
 
 ## Rules that must always hold
 1. A taxon that fits what I observed is never left out of the answer. So if what I give includes the specimen's true states and values, its taxon is listed. For a measure with an allowance, it's enough that my reading is within that of the true value.
@@ -15,6 +15,7 @@ None.
 9. A lead with a digit in it, unless it's in quotes, either goes to the couplet of that number or has the key refused.
 10. Whatever parts I build a key from, I get a checked key or an error, and never a crash.
 11. A length gives the same answer in whichever unit it's written.
+12. A count written with commas for thousands is refused, and never quietly changes the answer.
 
 ## Other rules
 - Each choice is judged by itself, even where a path asks about one character twice. That goes for candidates and for which couplets can be reached, so `check` passes a couplet that no one specimen can get to. A taxon too many is the safe mistake.
@@ -29,7 +30,7 @@ None.
 - A draft that's built by hand is refused if two characters, two states of one character or two taxa have the same name, two couplets have the same number, a couplet has fewer than two choices, or a choice asks about no character or about one twice. One such defect is shown, along with any stranded couplets and loop.
 - In a key's text, no name can contain `->`. A character's name can't contain `:`, `=` or `;`, or begin like a comment or a couplet. A state can't contain `,` or `;`, or be `?`.
 - A line that begins with `measure ` or `count ` is a choice if it has `=` or `->`, so a character can still be called `count`. Like `character`, those two words are in lower case.
-- An amount's words have spaces around them, so `3to8` and `over3` are refused. A number has ASCII digits on both sides of any point, so `.5` and `5.` are refused. Leading zeros don't matter, and a comma always means "or", so the count `1,000` is 1 or 0.
+- An amount's words have spaces around them, so `3to8` and `over3` are refused. A number has ASCII digits on both sides of any point, so `.5` and `5.` are refused. Leading zeros don't matter.
 - Units are compared as names are, so `MM` is `mm`. A suggestion shows the unit as it was declared.
 - A count's amounts may overlap, and be in any order. If one is bad, the message quotes them all.
 - The bands of a measure with an allowance are readings, and not true values, so that rule 6 holds. With `within 0.2`, choices that part at 3 give the bands `under 2.8`, `2.8 to under 3.2` and `3.2 or more`.

@@ -54,6 +54,7 @@ pub data BadAmount { written: Text, fault: AmountFault }
 pub table AmountFault | reason: Str {
   unreadable          | "an amount is written like 5, 3 to 8, under 3, over 8 or 8 or more"
   several             | "a measure takes just one amount, and its decimals follow a point"
+  thousands           | `a count has no commas in it, so write 1200, or 1, 200 for "or"`
   wrong_unit          | "its unit isn't the measure's own, and doesn't convert to it"
   unit_of_count       | "a count has no unit"
   not_whole           | "a count has no decimal point"
@@ -85,6 +86,15 @@ pub fn is_unit(text: Str) -> Bool {
 pub fn Amount.read(text: Str, scale: Scale) -> Amount fails BadAmount {
   span = read_span(text, scale) catch fault { fail BadAmount { written: text, fault } }
   Amount { scale, span }
+}
+
+// Whether a count in this list may have been written with commas for thousands, as in "1,200".
+pub fn has_thousands(list: Str) -> Bool { names.has_comma_in_number(list, digits_after: 3) }
+
+// Splits the amounts of one condition or observation. If that could cut a number in two, they're
+// kept whole, and so are refused when they're read.
+pub fn split_list(list: Str) -> List<Text> {
+  if has_thousands(list) { [list] } else { names.split_list(list) }
 }
 
 // Reads the amounts of one condition or observation, of which any may hold.
@@ -124,6 +134,7 @@ fn read_distance(written: Str, scale: Scale) -> Distance fails AmountFault {
 
 fn read_span(written: Str, scale: Scale) -> Span fails AmountFault {
   if scale is :measure(_) and written.has(',') { fail :several }
+  if has_thousands(written) { fail :thousands }
   text = names.tidy(written).lower_ascii()
   (numbers, after) = unicode.split_suffix_where(text, char => char is not '0'..='9')
   if numbers.is_empty() { fail :unreadable }

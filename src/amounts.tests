@@ -69,6 +69,11 @@ test "a count has no point and no unit, and a measure has no comma" {
   expect fault_in(each("7,5", "7, 5", "1,000 mm", "7,"), :measure("cm")) == :several
 }
 
+test "a comma for thousands gets its own advice" {
+  expect fault_in(each("1,200", "under 1,000", "1,00,000 or more"), :count) == :thousands
+  expect fault_in(each("1,20", "1, 200"), :count) == :unreadable
+}
+
 test "only mm, cm and m convert, and any other unit has to be the measure's own" {
   expect fault_in(each("5 km", "5 in", "5 g", "5 cms"), :measure("cm")) == :wrong_unit
   expect fault_in(each("5 mm", "5 kg"), :measure("g")) == :wrong_unit

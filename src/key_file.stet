@@ -145,6 +145,12 @@ fn Reader.declare_states(edit self, line: Int, declaration: Str) {
   name = names.tidy(before)
   @reserve_name(line, name)
 
+  // Otherwise "1,5 mm" would be the states "1" and "5 mm".
+  if names.has_comma_in_number(list, digits_after: 1) {
+    advice = "write 1.5 or 1200 for one state, or 1, 5 for two"
+    fail error_at(line, "'{list.trim()}' has a comma between digits; {advice}")
+  }
+
   character = @characters.size
   states = names.split_list(list)
   for position, state in states {
@@ -202,7 +208,7 @@ fn Reader.read_conditions(self, line: Int, text: Str) -> List<Condition> {
     }
 
     if @characters[character].scale is some(scale) {
-      given = amounts.read_all(names.split_list(list), scale) catch e {
+      given = amounts.read_all(amounts.split_list(list), scale) catch e {
         fail error_at(line, "{BadAmount { written: list.trim(), fault: e.fault }}")
       }
 

@@ -4,6 +4,7 @@ import io
 import keynav { BadAmount, BadObservation, Key, Specimen }
 import printf
 import system
+import ./amounts
 import ./names
 
 // Checks identification keys, and identifies specimens with them.
@@ -59,13 +60,25 @@ fn quoting(mistake: BadObservation, written: Str) -> BadObservation {
   :bad_amount(character, BadAmount { written, fault: amount.fault })
 }
 
+// "100,200" may be two states, but it can't be two amounts. The list is looked at first, since
+// finding a character is slow in a large key.
+fn split_list(key: Key, character: Str, list: Str) -> List<Text> {
+  is_risky = amounts.has_thousands(list) and takes_amounts(key, character)
+  if is_risky { amounts.split_list(list) } else { names.split_list(list) }
+}
+
+fn takes_amounts(key: Key, character: Str) -> Bool {
+  wanted = names.identity(character)
+  key.draft.characters.any(one => one.scale is not none and names.identity(one.name) == wanted)
+}
+
 fn observe_all(edit found: Specimen, observations: [Text]) {
   var observed = Set<Text>()
   for observation in observations {
     (before, some(list)) = observation.cut('=')
       else fail bad_request("expected CHARACTER=STATE, but got '{observation}'")
     character = names.tidy(before)
-    states = names.split_list(list)
+    states = split_list(found.key, character, list)
     (if states == ["?"] {
       found.forget(character)
     } else {
