@@ -182,6 +182,54 @@ test "two spellings of a taxon are one taxon, shown by the first" with scenarios
   })
 }
 
+test "pasted spellings of a name are one name" with scenarios {
+  with_tool(() => {
+    write_file(
+      "k",
+      """
+        character margin: lobed, wavy, too\u{ad}thed, smooth
+        1. margin = lobed -> Oak
+           margin = wavy -> Oak \u{200b}
+           mar\u{2060}gin = toothed -> \u{201c}Oak\u{201d}
+           margin = smooth -> Beech
+        """,
+    )
+    expect run_command("identify k margin=lobed,wavy,toothed")
+      == printed(["Candidates (1 of 2):", "  Oak"])
+    expect run_command("identify k margin=toothed,smooth").stdout
+      .ends_with("  margin: too\u{ad}thed (1), smooth (1)\n")
+  })
+}
+
+test "curly quotes around a whole taxon work as straight ones do" with scenarios {
+  with_tool(() => {
+    write_file(
+      "k",
+      """
+        character color: red, green, blue, gray
+        1. color = red -> "Salix cinerea (= S. aquatica); gray willow"
+           color = green -> \u{201c}Species 2\u{201d}
+           color = blue -> "species 2"
+           color = gray -> Rosa \u{201c}Peace\u{201d}
+        """,
+    )
+    expect run_command("identify k --suggest 0") == printed([
+      "Candidates (3 of 3):",
+      "  Salix cinerea (= S. aquatica); gray willow",
+      "  Species 2",
+      "  Rosa \u{201c}Peace\u{201d}",
+    ])
+  })
+}
+
+test "a taxon that can't be seen is refused" with scenarios {
+  with_tool(() => {
+    write_file("k", key_with_leads("\u{200b}", "Robin", "Jay"))
+    expect run_command("check k")
+      == failure(1, ["k: line 3: expected a couplet number or a taxon after '->'"])
+  })
+}
+
 test "each choice is judged by itself, even if a path asks about color twice" with scenarios {
   with_tool(() => {
     write_file(
