@@ -1,0 +1,136 @@
+// Gives the library names as they may be pasted from a web page or a word processor.
+import keynav { Character, Defect, Draft, Flaws, Key, ParseError, Specimen }
+import random
+import ./model
+
+const invisible: List<Text> = ["\u{200b}", "\u{ad}", "\u{2060}", "\u{feff}"]
+
+// Up to two invisible characters. If `spaced`, there may be spaces among them.
+fn unseen(edit rng: random.Rng, spaced: Bool) -> Text {
+  pieces = if spaced { invisible + [" ", "\u{a0}"] } else { copy invisible }
+  List.filled_by(rng.below(3), _ => "{pieces[rng.below(pieces.size)]}").join("")
+}
+
+// Returns text that looks like this name.
+fn pasted(edit rng: random.Rng, name: Str) -> Text {
+  var text = unseen(edit rng, spaced: true)
+  for char in name.chars { text.add("{char}{unseen(edit rng, spaced: char == ' ')}") }
+  text + unseen(edit rng, spaced: true)
+}
+
+fn pasted_taxon(edit rng: random.Rng, name: Str) -> Text {
+  (open, close) = [("", ""), ("\"", "\""), ("\u{201c}", "\u{201d}")][rng.below(3)]
+  quoted = "{open}{pasted(edit rng, name)}{close}"
+  "{unseen(edit rng, spaced: true)}{quoted}{unseen(edit rng, spaced: true)}"
+}
+
+fn pasted_states(edit rng: random.Rng, states: model.States) -> model.States {
+  var changed = model.States()
+  for character, list in states {
+    changed[pasted(edit rng, character)] = list.map(state => pasted(edit rng, state))
+  }
+
+  changed
+}
+
+// The generated taxa are each one word of letters.
+fn as_seen(taxon: Str) -> Text {
+  var text = "{taxon}"
+  for piece in invisible + [" "] { text = text.replace(piece, "") }
+  text
+}
+
+test "a key and its observations mean the same, however their names were pasted" (seed: u64) {
+  var rng = random.new(seed)
+  plain = model.random_key(edit rng)
+  var written = copy plain
+  for edit choices in written {
+    for edit choice in choices {
+      choice.accepts = pasted_states(edit rng, choice.accepts)
+      if choice.lead is :taxon(name) { choice.lead = :taxon(pasted_taxon(edit rng, name)) }
+    }
+  }
+
+  key = Key.check(keynav.parse(model.text_of(written)))
+  expect key.draft.couplets == keynav.parse(model.text_of(plain)).couplets
+
+  var found = Specimen.new(key), seen = model.States()
+  for character in model.characters {
+    expect found.candidates().map(taxon => as_seen(taxon)) == model.model_candidates(plain, seen)
+    seen[character] = model.some_of(edit rng, model.states)
+    found.observe(pasted(edit rng, character), seen[character].map(one => pasted(edit rng, one)))
+  }
+
+  for character in model.characters { found.forget(pasted(edit rng, character)) }
+  expect found.candidates() == key.draft.taxa
+}
+
+const couplet = "1. a = x -> Jay\na = y -> Tit"
+
+test "a name can't be declared again by pasting it, in a key's text or its parts" (seed: u64) {
+  var rng = random.new(seed)
+  again = pasted(edit rng, "Rose\u{301} ring")
+  names: List<Text> = ["ros\u{e9} ring", again]
+  for declarations in ["count {names[0]}\ncount {again}", "\ncharacter b: {names.join(",")}"] {
+    expect keynav.parse("{declarations}\ncharacter a: x, y\n{couplet}") fails ParseError {
+      line: some(2),
+      ..,
+    }
+  }
+
+  sound = keynav.parse("character a: x, y\n{couplet}")
+  expect Key.check(Draft.new(sound.characters, sound.couplets, names)) fails Flaws {
+    defect: some(Defect.repeated_taxon(1)),
+    ..,
+  }
+
+  characters = sound.characters + names.map(name => Character { name })
+  expect Key.check(Draft.new(characters, sound.couplets, sound.taxa)) fails Flaws {
+    defect: some(Defect.repeated_character(2)),
+    ..,
+  }
+}
+
+// Each has a line, with N for a name that it can't have.
+const forbidden: List<(Text, Text)> = [
+  ("character N: x, y", ""),
+  ("measure N: cm", ""),
+  ("count N", ""),
+  ("character b: x, N", ""),
+  ("a = x -> N", ""),
+  ("a = x -> \"N\"", ""),
+  ("a = x -> \u{201c}N\u{201d}", ""),
+  ("character b: x, N", "?"),
+  ("count N", "# of legs"),
+  ("count N", "2. leg"),
+]
+
+test "a name that's refused is still refused when it's pasted" (seed: u64) {
+  var rng = random.new(seed)
+  for (line, name) in forbidden {
+    spoiled = line.replace("N", pasted(edit rng, name))
+    expect keynav.parse("character a: x, y\n{couplet}\n{spoiled}") fails ParseError {
+      line: some(4),
+      ..,
+    }
+  }
+}
+
+fn taxa_with(lead: Str) -> List<Text> {
+  keynav.parse("character a: x, y\n1. a = x -> {lead}\na = y -> Oak").taxa
+}
+
+test "a taxon is shown by its first spelling" {
+  expect taxa_with("O\u{ad}ak\u{200b}") == ["O\u{ad}ak\u{200b}"]
+}
+
+test "other look-alikes, and quotes that aren't a plain pair, are part of a name" {
+  leads: List<Text> = ["O\u{200c}ak", "Oak\u{200d}", "Oak\u{200e}", "\u{41e}ak", "'Oak'", "\"Oak"]
+    + ["\u{2018}Oak\u{2019}", "\u{201c}Oak\"", "\u{201d}Oak\u{201c}", "\u{201e}Oak\u{201c}"]
+    + ["\u{201c}\"Oak\"\u{201d}", "\u{201c}\u{201c}Oak\u{201d}", "\u{201c}Oak\u{201d}\u{201d}"]
+  for lead in leads { expect taxa_with(lead) == [lead, "Oak"] }
+}
+
+test "straight quotes can have curly ones inside" {
+  expect taxa_with("\"Rosa \u{201c}No. 2\u{201d}\"") == ["Rosa \u{201c}No. 2\u{201d}", "Oak"]
+}
