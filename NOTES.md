@@ -16,6 +16,7 @@
 10. Whatever parts I build a key from, I get a checked key or an error, and never a crash.
 11. A length gives the same answer in whichever unit it's written.
 12. A count written with commas for thousands is refused, and never quietly changes the answer.
+13. U+200B, U+00AD, U+2060 and U+FEFF never make two names of one.
 
 ## Other rules
 - Each choice is judged by itself, even where a path asks about one character twice. That goes for candidates and for which couplets can be reached, so `check` passes a couplet that no one specimen can get to. A taxon too many is the safe mistake.
@@ -28,7 +29,7 @@
 - A lead to a couplet that doesn't exist is refused, and so is a choice that names one character twice. Couplet numbers needn't be in order. A character or a state needn't be used.
 - `Draft.new` reports only the first mistake: one in a character, and then in the order of the couplets and their choices, with a choice's conditions before its lead. It says nothing of stranded couplets or loops. A negative position is a mistake like any other.
 - A draft that's built by hand is refused if two characters, two states of one character or two taxa have the same name, two couplets have the same number, a couplet has fewer than two choices, or a choice asks about no character or about one twice. One such defect is shown, along with any stranded couplets and loop.
-- In a key's text, no name can contain `->`. A character's name can't contain `:`, `=` or `;`, or begin like a comment or a couplet. A state can't contain `,` or `;`, or be `?`.
+- In a key's text, no name can contain `->`. A character's name can't contain `:`, `=` or `;`, or begin like a comment or a couplet. A state can't contain `,` or `;`, or be `?`. An invisible character doesn't get a name past the rules about `?` and how it begins.
 - A line that begins with `measure ` or `count ` is a choice if it has `=` or `->`, so a character can still be called `count`. Like `character`, those two words are in lower case.
 - An amount's words have spaces around them, so `3to8` and `over3` are refused. A number has ASCII digits on both sides of any point, so `.5` and `5.` are refused. Leading zeros don't matter.
 - Units are compared as names are, so `MM` is `mm`. A suggestion shows the unit as it was declared.

@@ -101,8 +101,9 @@ fn is_like_a_choice(text: Str) -> Bool { text.contains("->") or text.has('=') }
 // Gives the name to the next character that's added.
 fn Reader.reserve_name(edit self, line: Int, name: Str) {
   // A choice that began with such a name would be read as a comment, or as a new couplet.
-  is_misread = name.starts_with("#") or cut_couplet_number(name) is not none
-  if name.is_empty() or name.has(':') or name.has('=') or name.has(';') or is_misread {
+  visible = names.visible(name)
+  is_misread = visible.starts_with("#") or cut_couplet_number(visible) is not none
+  if visible.is_empty() or name.has(':') or name.has('=') or name.has(';') or is_misread {
     fail error_at(line, "'{name}' can't be the name of a character")
   }
 
@@ -154,11 +155,12 @@ fn Reader.declare_states(edit self, line: Int, declaration: Str) {
   character = @characters.size
   states = names.split_list(list)
   for position, state in states {
-    if state.is_empty() or state == "?" or state.has(';') {
+    identity = names.identity(state)
+    if identity.is_empty() or identity == "?" or state.has(';') {
       fail error_at(line, "'{state}' can't be the name of a state")
     }
 
-    if @state_positions.get_or_insert((character, names.identity(state)), position) != position {
+    if @state_positions.get_or_insert((character, identity), position) != position {
       fail error_at(line, "the state '{state}' is declared twice")
     }
   }
@@ -241,11 +243,12 @@ fn Reader.read_lead(edit self, line: Int, text: Str) -> Lead {
   }
 
   name = names.tidy(unquoted(text) else text)
-  if name.is_empty() {
+  identity = names.identity(name)
+  if identity.is_empty() {
     fail error_at(line, "expected a couplet number or a taxon after '->'")
   }
 
-  taxon = @taxon_positions.get_or_insert(names.identity(name), @taxa.size)
+  taxon = @taxon_positions.get_or_insert(identity, @taxa.size)
   if taxon == @taxa.size { @taxa.push(name) }
   :taxon(taxon)
 }
@@ -254,7 +257,14 @@ fn needs_quotes(taxon: Str) -> Bool {
   taxon.chars.any(char => char is '#' | ';' | '=' or unicode.is_digit(char))
 }
 
-fn unquoted(text: Str) -> Str? {
-  inside = try (try text.strip_prefix("\"")).strip_suffix("\"")
-  if inside.has('"') { none } else { inside }
+// What's in the straight or curly quotes, if one pair of them is around the whole lead.
+fn unquoted(lead: Str) -> Str? {
+  text = names.trim_unseen(lead)
+  if between(text, "\"", "\"") is some(inside) and not inside.has('"') { return inside }
+  inside = try between(text, "\u{201c}", "\u{201d}")
+  if inside.chars.any(char => char is '"' | '\u{201c}' | '\u{201d}') { none } else { inside }
+}
+
+fn between(text: Str, open: Str, close: Str) -> Str? {
+  (try text.strip_prefix(open)).strip_suffix(close)
 }

@@ -10,8 +10,29 @@ pub fn tidy(name: Str) -> Text {
   if is_tidy { trimmed } else { unicode.words(name).join(" ") }
 }
 
-// Two names are the same if these are. Case, spacing and how an accent was typed don't count.
-pub fn identity(name: Str) -> Text { unicode.name_key(tidy(name)) }
+// Pasted text may have these: a zero-width space, a soft hyphen, a word joiner or a byte-order
+// mark.
+fn is_invisible(char: Char) -> Bool { char is '\u{200b}' | '\u{ad}' | '\u{2060}' | '\u{feff}' }
+
+// The name as a reader sees it, which is tidy and has no invisible characters.
+pub fn visible(name: Str) -> Text {
+  if name.is_ascii() { return tidy(name) }  // This is much quicker.
+  var shown = ""
+  for char in name.chars {
+    if not is_invisible(char) { shown.push_char(char) }
+  }
+
+  tidy(shown)
+}
+
+// Trims spaces and invisible characters.
+pub fn trim_unseen(text: Str) -> Str {
+  unicode.trim_where(text, char => char.is_space() or is_invisible(char))
+}
+
+// Two names are the same if these are. Case, spacing, invisible characters and how an accent was
+// typed don't count.
+pub fn identity(name: Str) -> Text { unicode.name_key(visible(name)) }
 
 pub spec fn same(a: Str, b: Str) -> Bool { identity(a) == identity(b) }
 
