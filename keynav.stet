@@ -33,8 +33,9 @@ pub type AmountFault = amounts.AmountFault
 // A measure may have an Allowance. Allowance.read makes one from text, or fails with a BadAmount.
 pub type Allowance = amounts.Allowance
 
-// The values that an amount or an observation covers.
+// The values that an amount covers. An observation has a list of them, in rising order.
 pub type Span = spans.Span
+pub type Rising = spans.Rising
 
 // How many values an allowance reaches.
 pub type Distance = spans.Distance

@@ -5,7 +5,7 @@ import ./bands
 import ./candidates
 import ./draft { Character, Choice, Condition, Draft }
 import ./routes { Observations, accepts, is_allowed, is_reachable, may_have }
-import ./spans { Span, endless, is_in, is_in_any }
+import ./spans { Rising, Span, endless, is_in, is_in_any }
 import ./specimen { Specimen }
 
 // How many candidates would be left, if a character were found to have this state. For a measure or
@@ -421,7 +421,7 @@ fn possible_findings(draft: Draft, seen: Observations, character: Size) -> List<
   possible = possible_values(seen, character)
   var findings = List<Finding>()
   for state, name in declared.states {
-    if spans.has_value(possible, state) {
+    if spans.next_value(possible, state) == state {
       findings.push(Finding { name, values: Span.of_state(state) })
     }
   }
@@ -429,7 +429,7 @@ fn possible_findings(draft: Draft, seen: Observations, character: Size) -> List<
   findings
 }
 
-fn possible_values(seen: Observations, character: Size) -> List<Span> {
+fn possible_values(seen: Observations, character: Size) -> Rising {
   claim every value: Int {
     is_in_any(value, result) == (0 <= value <= endless and may_have(seen, character, value))
   }

@@ -51,6 +51,16 @@ pub spec fn are_distinct(list: [Text]) -> Bool {
   }
 }
 
+// Finds a name's position in the list, by its identity.
+pub fn positions_in(list: [Text]) -> Map<Text, Size> {
+  claim every name in list { result.has(identity(name)) }
+  claim every key, at in result { at < list.size and identity(list[at]) == key }
+
+  var positions = Map<Text, Size>()
+  for at, name in list { positions[identity(name)] = at }
+  positions
+}
+
 pub fn is_number(text: Str) -> Bool {
   not text.is_empty() and text.bytes.all(byte => byte.is_digit())
 }

@@ -3,11 +3,11 @@
 must only panic explicitly
 
 import ./draft { Choice, Condition, Draft, Lead }
-import ./spans { Span, is_in_any, is_near }
+import ./spans { Rising, Span, is_in_any, is_near }
 
 // The values that each observed character may have. A character that has no entry is unknown. A
 // measure's are its readings as they were given, and any allowance is made when they're compared.
-pub type Observations = Map<Int, List<Span>>
+pub type Observations = Map<Int, Rising>
 
 // The positions of some couplets, in the order that they're visited.
 pub spec data Route { stops: List<Int> }
@@ -84,7 +84,7 @@ fn may_meet(draft: Draft, seen: Observations, condition: Condition) -> Bool {
   shares_a_value(draft, possible, condition)
 }
 
-fn shares_a_value(draft: Draft, possible: [Span], condition: Condition) -> Bool {
+fn shares_a_value(draft: Draft, possible: Rising, condition: Condition) -> Bool {
   proved require 0 <= condition.character < draft.characters.size
   claim result == any value: Int {
     accepts(draft, condition, value) and is_in_any(value, possible)
@@ -92,20 +92,25 @@ fn shares_a_value(draft: Draft, possible: [Span], condition: Condition) -> Bool 
 
   margin = draft.characters[condition.character].margin()
 
-  // If a span comes near enough to an amount, so does the first of its values that isn't too low.
-  prove every amount in condition.amounts {
-    every span in possible {
-      if span.widened(margin).overlaps(amount.span) {
-        accepts(draft, condition, max(span.first, amount.span.first - margin))
-          and is_in_any(max(span.first, amount.span.first - margin), possible)
+  // Each state or band that a suggestion tries is one span, and searching that takes twice as long.
+  if possible is [only] {
+    // If it comes near enough to an amount, so does the first of its values that isn't too low.
+    prove every amount in condition.amounts {
+      if only.overlaps(amount.span.widened(margin)) {
+        accepts(draft, condition, max(only.first, amount.span.first - margin))
+          and is_in_any(max(only.first, amount.span.first - margin), possible)
       }
     }
+
+    return condition.states.any(state => only.first <= state <= only.last)
+      or condition.amounts.any(amount => only.overlaps(amount.span.widened(margin)))
   }
 
-  condition.states.any(state => spans.has_value(possible, state))
-    or condition.amounts.any(
-      amount => possible.any(span => span.widened(margin).overlaps(amount.span))
-    )
+  condition.states.any(state => spans.next_value(possible, state) == state)
+    or condition.amounts.any(amount => {
+      readings = amount.span.widened(margin)
+      spans.next_value(possible, readings.first) is some(next) and next <= readings.last
+    })
 }
 
 // Returns a flag for each couplet, which is set if the observations allow a route to it. Each

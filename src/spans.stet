@@ -39,3 +39,42 @@ pub fn has_value(spans: [Span], value: Int) -> Bool {
 
   spans.any(span => span.first <= value <= span.last)
 }
+
+// Spans whose first and last values both rise, so that they can be searched by halves.
+pub type Rising = List<Span>
+  where every at in 1..it.size {
+    it[at - 1].first <= it[at].first and it[at - 1].last <= it[at].last
+  }
+
+// Sorts the spans, and drops each one that lies within the one before it.
+pub fn in_order(take spans: List<Span>) -> Rising {
+  claim every value: Int { is_in_any(value, result) == is_in_any(value, old spans) }
+  claim every span in result { (old spans).has(span) }
+  claim result.is_empty() == (old spans).is_empty()
+
+  var sorted = spans, kept = List<Span>()
+  sorted.sort_by_int(span => span.first)
+  for done, span in sorted {
+    invariant every one in kept { sorted[..done].has(one) }
+    invariant every one in sorted[..done] {
+      any other in kept { other.first <= one.first and one.last <= other.last }
+    }
+
+    if kept.last() is some(before) and span.last <= before.last { continue }
+    kept.push(span)
+  }
+
+  // allow(slow-guard): testing the order is one pass, which costs less than the sort.
+  kept
+}
+
+// The first value from `low` up that one of the spans has.
+pub fn next_value(spans: Rising, low: Int) -> Int? {
+  claim if result is some(next) { low <= next and is_in_any(next, spans) }
+  claim every value: Int {
+    if low <= value and is_in_any(value, spans) { result is some(next) and next <= value }
+  }
+
+  span = try spans.get(spans.partition_point(span => span.last < low))
+  max(span.first, low)
+}

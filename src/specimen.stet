@@ -93,18 +93,30 @@ pub fn Specimen.observe(edit self, character: Str, states: [Text]) fails BadObse
   position = @find_character(character)
   declared = @key.draft.characters[position]
   if states.is_empty() { fail :no_states(declared.name) }
-  @seen[position] = read_values(declared, states)
+  @seen[position] = spans.in_order(read_values(declared, states))
 }
 
 fn read_values(declared: Character, states: [Text]) -> List<Span> fails BadObservation {
+  proved require states.size > 0, names.are_distinct(declared.states)
+  claim succeeds == describes(declared, declared.name, states)
+  claim if succeeds {
+    result.size > 0 and every value: Int {
+      spans.is_in_any(value, result) == includes(declared, states, value)
+    }
+  }
+
+  claim if succeeds and declared.scale is none {
+    every span in result { span.last < declared.states.size }
+  }
+
   if declared.scale is some(scale) {
     given = amounts.read_all(states, scale) catch e { fail :bad_amount(declared.name, e) }
     return given.map(amount => amount.span)
   }
 
+  positions = names.positions_in(declared.states)
   states.map(state => {
-    wanted = names.identity(state)
-    at = declared.states.find_where(known => names.identity(known) == wanted)
+    at = positions.get(names.identity(state))
       else fail BadObservation.no_such_state(declared.name, state, copy declared.states)
     Span.of_state(at)
   })
