@@ -4,6 +4,7 @@ import ./amounts { Amount }
 import ./bands
 import ./candidates
 import ./draft { Character, Choice, Condition, Draft }
+import ./pruning { is_pruned }
 import ./routes { Observations, accepts, is_allowed, is_reachable, may_have }
 import ./spans { Rising, Span, endless, is_in, is_in_any }
 import ./specimen { Specimen }
@@ -189,7 +190,8 @@ pub spec fn is_no_worse(one: Suggestion, other: Suggestion) -> Bool {
 // can change the answer. The best comes first: it leaves the fewest candidates at worst, and then
 // on average. Ties are in the order that the key declares them.
 //
-// This runs the key once for each possible state or band of each of those characters.
+// This runs the key once for each possible state or band of each of those characters. It's pruned
+// first, so that those runs take no longer for all that has been observed.
 pub fn suggestions(found: Specimen) -> List<Suggestion> {
   claim every suggestion in result {
     any character in 0..found.key.draft.characters.size {
@@ -209,6 +211,7 @@ pub fn suggestions(found: Specimen) -> List<Suggestion> {
   }
 
   draft = found.key.draft
+  pruned = pruning.prune(draft, found.seen)
   candidates_now = count_candidates(draft, found.seen)
   var all = List<Suggestion>()
   for position, is_open in asked_characters(draft, found.seen) {
@@ -219,11 +222,11 @@ pub fn suggestions(found: Specimen) -> List<Suggestion> {
     }
 
     if not is_open { continue }
-    findings = possible_findings(draft, found.seen, position)
+    findings = possible_findings(draft, found.seen, pruned, position)
     if findings.size < 2 { continue }
 
     declared = draft.characters[position]
-    outcomes = try_findings(draft, found.seen, position, findings)
+    outcomes = try_findings(draft, found.seen, pruned, position, findings)
     can_narrow = outcomes.any(outcome => outcome.candidates_left < candidates_now)
     unit: Text? = if declared.scale is some(:measure(own)) { own } else { none }
     suggestion = Suggestion { character: declared.name, outcomes, can_narrow, unit }
@@ -249,27 +252,30 @@ fn rank(edit all: List<Suggestion>) {
 fn try_findings(
   draft: Draft,
   seen: Observations,
+  pruned: Draft,
   character: Size,
   findings: [Finding],
 ) -> List<Outcome> {
+  proved require is_pruned(pruned, draft, seen)
   proved require every finding in findings { is_uniform(draft, seen, character, finding.values) }
   claim result.size == findings.size and every at, outcome in result {
     outcome.state == findings[at].name
       and would_leave(draft, seen, character, findings[at].values, outcome.candidates_left)
   }
 
-  var trial = copy seen, outcomes = List<Outcome>()
+  // A trial observes just this character, since the pruned draft already allows for the others.
+  var trial = Observations(), outcomes = List<Outcome>()
   for done, finding in findings {
-    invariant every other: Int { other == character or trial.get(other) == seen.get(other) }
+    invariant every other: Int { other == character or not trial.has(other) }
     invariant outcomes.size == done and every at, outcome in outcomes {
       outcome.state == findings[at].name
         and would_leave(draft, seen, character, findings[at].values, outcome.candidates_left)
     }
 
     trial[character] = [finding.values]
-    candidates_left = count_candidates(draft, trial)
+    candidates_left = count_candidates(pruned, trial)
     prove may_have(trial, character, finding.values.first)
-    proof one_trial_is_enough(draft, seen, trial, character, finding.values)
+    proof one_trial_is_enough(draft, seen, pruned, trial, character, finding.values)
     outcomes.push(Outcome { state: finding.name, candidates_left })
   }
 
@@ -279,50 +285,79 @@ fn try_findings(
 proof fn one_trial_is_enough(
   draft: Draft,
   seen: Observations,
+  pruned: Draft,
   trial: Observations,
   character: Size,
   values: Span,
 ) {
-  require is_narrowed(trial, seen, character, values), is_uniform(draft, seen, character, values)
-  claim would_leave(draft, seen, character, values, candidates.positions(draft, trial).size)
+  require is_pruned(pruned, draft, seen), is_uniform(draft, seen, character, values)
+  require is_narrowed(trial, Map(), character, values)
+  claim would_leave(draft, seen, character, values, candidates.positions(pruned, trial).size)
 
   prove every after: Observations {
     if is_narrowed(after, seen, character, values) {
-      candidates.positions(draft, after) == candidates.positions(draft, trial)
+      candidates.positions(draft, after) == candidates.positions(pruned, trial)
     }
   } by {
-    narrowing_keeps_candidates(draft, seen, after, trial, character, values)
-    narrowing_keeps_candidates(draft, seen, trial, after, character, values)
-    candidates.same_positions(draft, after, trial)
+    narrowing_matches_trial(draft, seen, pruned, trial, after, character, values)
   }
 }
 
-// Any two parts of a band allow the same open choices, so one has each candidate that the other
-// has.
-proof fn narrowing_keeps_candidates(
+// Any two parts of a band allow the same open choices, so they have the same candidates.
+proof fn narrowing_matches_trial(
   draft: Draft,
   seen: Observations,
-  one: Observations,
-  other: Observations,
+  pruned: Draft,
+  trial: Observations,
+  after: Observations,
   character: Size,
   values: Span,
 ) {
-  require is_narrowed(one, seen, character, values), is_narrowed(other, seen, character, values)
-  require is_uniform(draft, seen, character, values)
-  claim every taxon in 0..draft.taxa.size {
-    if candidates.is_candidate(draft, one, taxon) { candidates.is_candidate(draft, other, taxon) }
+  require is_pruned(pruned, draft, seen), is_uniform(draft, seen, character, values)
+  require is_narrowed(trial, Map(), character, values), is_narrowed(after, seen, character, values)
+  claim candidates.positions(draft, after) == candidates.positions(pruned, trial)
+
+  prove candidates.is_no_surer(seen, after)
+
+  pruning.pruning_keeps_answers(pruned, draft, seen, after, after)
+  pruning_keeps_pending(pruned, draft, seen)
+
+  // A pending condition that takes one of the band's values takes them all, and one about another
+  // character is open in both.
+  prove every condition: Condition {
+    if is_pending(draft, seen, condition) { routes.is_open(draft, seen, condition) }
   }
 
-  candidates.doubt_keeps_routes(draft, one, seen)
-
-  // A pending condition that takes one of the band's values takes them all.
   prove every condition: Condition {
-    if is_pending(draft, seen, condition) and routes.is_open(draft, one, condition) {
+    if is_pending(draft, seen, condition) {
+      routes.is_open(draft, after, condition) == routes.is_open(draft, trial, condition)
+    }
+  }
+
+  prove every condition: Condition {
+    every value: Int {
+      accepts(pruned, condition, value) == accepts(draft, condition, value)
+    }
+  }
+
+  pending_conditions_keep_candidates(pruned, after, trial)
+  pending_conditions_keep_candidates(pruned, trial, after)
+  candidates.same_positions(pruned, after, trial)
+}
+
+proof fn pending_conditions_keep_candidates(draft: Draft, one: Observations, other: Observations) {
+  require every condition: Condition {
+    if is_pending(draft, Map(), condition) and routes.is_open(draft, one, condition) {
       routes.is_open(draft, other, condition)
     }
   }
 
-  open_choices_are_pending(draft, seen)
+  claim every taxon in 0..draft.taxa.size {
+    if candidates.is_candidate(draft, one, taxon) { candidates.is_candidate(draft, other, taxon) }
+  }
+
+  candidates.doubt_keeps_routes(draft, one, Map())
+  open_choices_are_pending(draft, Map())
   candidates.open_choices_keep_candidates(draft, one, other)
 }
 
@@ -397,8 +432,13 @@ fn flag_characters(edit flags: [Bool], choice: Choice) {
   for condition in choice.conditions { flags[condition.character] = true }
 }
 
-fn possible_findings(draft: Draft, seen: Observations, character: Size) -> List<Finding> {
-  proved require character < draft.characters.size
+fn possible_findings(
+  draft: Draft,
+  seen: Observations,
+  pruned: Draft,
+  character: Size,
+) -> List<Finding> {
+  proved require is_pruned(pruned, draft, seen), character < draft.characters.size
   claim every finding in result {
     stands_for(draft.characters[character], finding.name, finding.values)
       and is_uniform(draft, seen, character, finding.values)
@@ -414,7 +454,7 @@ fn possible_findings(draft: Draft, seen: Observations, character: Size) -> List<
 
   declared = draft.characters[character]
   if declared.scale is some(scale) {
-    return possible_bands(draft, seen, character)
+    return possible_bands(draft, seen, pruned, character)
       .map(band => Finding { name: amounts.write(band, scale), values: band })
   }
 
@@ -437,14 +477,16 @@ fn possible_values(seen: Observations, character: Size) -> Rising {
   seen.get(character) else [Span { first: 0, last: endless }]
 }
 
-fn possible_bands(draft: Draft, seen: Observations, character: Size) -> List<Span> {
+fn possible_bands(draft: Draft, seen: Observations, pruned: Draft, character: Size) -> List<Span> {
+  proved require is_pruned(pruned, draft, seen)
   proved require character < draft.characters.size and draft.characters[character].scale is not none
   claim every band in result { is_uniform(draft, seen, character, band) }
   claim every value: Int {
     if is_possible(draft, seen, character, value) { is_in_any(value, result) }
   }
 
-  conditions = pending_conditions(draft, seen, character)
+  conditions = pending_conditions(pruned, Map(), character)
+  proof pruning_keeps_pending(pruned, draft, seen)
   asked = conditions.map(condition => spans_of(draft, condition))
   prove every one: Int {
     every other: Int {
@@ -453,6 +495,15 @@ fn possible_bands(draft: Draft, seen: Observations, character: Size) -> List<Spa
   }
 
   bands.cut(possible_values(seen, character), asked)
+}
+
+proof fn pruning_keeps_pending(pruned: Draft, draft: Draft, seen: Observations) {
+  require is_pruned(pruned, draft, seen)
+  claim every condition: Condition {
+    is_pending(pruned, Map(), condition) == is_pending(draft, seen, condition)
+  }
+
+  pruning.pruning_keeps_answers(pruned, draft, seen, Map(), seen)
 }
 
 // The readings that meet the condition. Bands are cut from these and not from its own amounts,
