@@ -238,11 +238,12 @@ fn Reader.read_lead(edit self, line: Int, text: Str) -> Lead {
 
   // Otherwise "2a" or "go to 2" would become a taxon and cut routes short, "Oak # rare" would
   // become a second oak, and "Robin; color = red" would lose its condition.
-  if unquoted(text) is none and needs_quotes(text) {
+  quoted = unquoted(text)
+  if quoted is none and needs_quotes(text) {
     fail error_at(line, "'{text}' isn't a couplet number; if it's a taxon, put it in double quotes")
   }
 
-  name = names.tidy(unquoted(text) else text)
+  name = names.tidy(quoted else text)
   identity = names.identity(name)
   if identity.is_empty() {
     fail error_at(line, "expected a couplet number or a taxon after '->'")

@@ -32,7 +32,11 @@ pub fn trim_unseen(text: Str) -> Str {
 
 // Two names are the same if these are. Case, spacing, invisible characters and how an accent was
 // typed don't count.
-pub fn identity(name: Str) -> Text { unicode.name_key(visible(name)) }
+pub fn identity(name: Str) -> Text {
+  shown = visible(name)
+  if shown.is_ascii() { return shown.lower_ascii() }  // This is quicker, and gives the same.
+  unicode.name_key(shown)
+}
 
 pub spec fn same(a: Str, b: Str) -> Bool { identity(a) == identity(b) }
 
@@ -101,4 +105,10 @@ test "tidying a name gives its words, whichever spaces are around them" {
       }
     }
   }
+}
+
+test "an ASCII name has the identity that the rule for other names would give it" {
+  char = Char(u8(each(0..128)))
+  name = "{char}Oak{char}Elm{char}"
+  expect identity(name) == unicode.name_key(tidy(name))
 }
