@@ -17,6 +17,7 @@
 11. A length gives the same answer in whichever unit it's written.
 12. A count written with commas for thousands is refused, and never quietly changes the answer.
 13. U+200B, U+00AD, U+2060 and U+FEFF never make two names of one.
+14. Narrowing a character to some of its states never makes suggestions much slower than leaving it unknown.
 
 ## Other rules
 - Each choice is judged by itself, even where a path asks about one character twice. That goes for candidates and for which couplets can be reached, so `check` passes a couplet that no one specimen can get to. A taxon too many is the safe mistake.
