@@ -27,7 +27,13 @@ pub fn prune(draft: Draft, seen: Observations) -> Draft {
     choices: couplet.choices.filter(choice => routes.allows(draft, seen, choice)),
   })
 
+  // Each choice that's kept was one of the draft's, so Draft.new finds nothing to refuse.
+  prove couplets.size == draft.couplets.size and every at, couplet in couplets {
+    every choice in couplet.choices { draft.couplets[at].choices.has(choice) }
+  }
+
   Draft.new(draft.characters, couplets, draft.taxa) catch _ {
+    prove false
     panic("dropping choices leaves the other parts sound")
   }
 }
