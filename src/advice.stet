@@ -317,26 +317,18 @@ proof fn narrowing_matches_trial(
   require is_narrowed(trial, Map(), character, values), is_narrowed(after, seen, character, values)
   claim candidates.positions(draft, after) == candidates.positions(pruned, trial)
 
-  prove candidates.is_no_surer(seen, after)
-
   pruning.pruning_keeps_answers(pruned, draft, seen, after, after)
   pruning_keeps_pending(pruned, draft, seen)
 
-  // A pending condition that takes one of the band's values takes them all, and one about another
-  // character is open in both.
+  // A pending condition about another character is open already, and stays so in both.
   prove every condition: Condition {
     if is_pending(draft, seen, condition) { routes.is_open(draft, seen, condition) }
   }
 
+  // One about this character that takes any of the band's values takes them all.
   prove every condition: Condition {
     if is_pending(draft, seen, condition) {
       routes.is_open(draft, after, condition) == routes.is_open(draft, trial, condition)
-    }
-  }
-
-  prove every condition: Condition {
-    every value: Int {
-      accepts(pruned, condition, value) == accepts(draft, condition, value)
     }
   }
 

@@ -81,12 +81,6 @@ pub proof fn pruning_keeps_answers(
   }
 
   prove every at in 0..draft.couplets.size {
-    every route: Route {
-      is_route_to(pruned, further, route, at) == is_route_to(draft, both, route, at)
-    }
-  }
-
-  prove every at in 0..draft.couplets.size {
     is_reachable(pruned, further, at) == is_reachable(draft, both, at)
   }
 
