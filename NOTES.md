@@ -1,8 +1,5 @@
 # Notes
 
-## Open questions
-- Does the rule about a comma between digits, in a declaration of states, cover the character's name too? For now it covers just the states, since a name is never split at a comma. So `character veins 2,3: fused, free` is accepted.
-
 ## Rules that must always hold
 1. A taxon that fits what I observed is never left out of the answer. So if what I give includes the specimen's true states and values, its taxon is listed. For a measure with an allowance, it's enough that my reading is within that of the true value.
 2. Becoming less sure of a character, as by widening an amount or raising an allowance, never removes a candidate.
