@@ -4,6 +4,7 @@
 pub module
 
 import ./src/advice
+import ./src/advice/promises
 import ./src/amounts
 import ./src/defects
 import ./src/draft
@@ -54,8 +55,8 @@ pub type Defect = defects.Defect
 pub type Specimen = specimen.Specimen
 pub type BadObservation = specimen.BadObservation
 
-pub type Suggestion = advice.Suggestion
-pub type Outcome = advice.Outcome
+pub type Suggestion = promises.Suggestion
+pub type Outcome = promises.Outcome
 
 // Returns the uncertain characters that the specimen's open routes ask about, with the best to look
 // at first. This runs the key once for each of their possible states or bands.

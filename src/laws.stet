@@ -3,6 +3,8 @@
 // of the program.
 
 import ./advice
+import ./advice/pending
+import ./advice/promises
 import ./amounts { Amount }
 import ./candidates { is_no_surer, is_truthful, keys_out }
 import ./draft { Character, Condition, Couplet, Draft }
@@ -160,9 +162,9 @@ pub fn advice_comes_true(start: Specimen, rank: Size, nth_state: Size) -> Bool {
   prove every position, declared in draft.characters {
     every values: Span {
       if declared.name == suggestion.character
-          and advice.stands_for(declared, outcome.state, values) {
+          and promises.stands_for(declared, outcome.state, values) {
         routes.may_have(found.seen, position, values.first)
-          and advice.is_narrowed(found.seen, start.seen, position, values)
+          and promises.is_narrowed(found.seen, start.seen, position, values)
       }
     }
   }
@@ -191,11 +193,11 @@ pub fn advice_holds_within_a_band(
   part = Amount.read(typed, scale) catch _ { return true }
   if part.span.first < band.first or part.span.last > band.last { return true }
 
-  prove advice.would_leave(draft, start.seen, position, band, outcome.candidates_left)
+  prove promises.would_leave(draft, start.seen, position, band, outcome.candidates_left)
   var found = copy start
   found.observe(suggestion.character, [typed])
   prove routes.may_have(found.seen, position, part.span.first)
-  prove advice.is_narrowed(found.seen, start.seen, position, band)
+  prove promises.is_narrowed(found.seen, start.seen, position, band)
   prove candidates.positions(draft, found.seen).size == outcome.candidates_left
   found.candidates().size == outcome.candidates_left
 }
@@ -210,7 +212,8 @@ pub fn only_suggested_characters_help(start: Specimen, later: Specimen) -> Bool 
   suggestions = advice.suggestions(start)
   for position, declared in draft.characters {
     invariant every done in 0..position {
-      if advice.is_asked(draft, start.seen, done) and advice.is_uncertain(draft, start.seen, done) {
+      if pending.is_asked(draft, start.seen, done)
+          and promises.is_uncertain(draft, start.seen, done) {
         later.seen.get(done) == start.seen.get(done)
       }
     }
@@ -222,30 +225,30 @@ pub fn only_suggested_characters_help(start: Specimen, later: Specimen) -> Bool 
   // Each character still has some possible value, and those of one that isn't uncertain are alike.
   prove every position, possible in later.seen {
     routes.may_have(later.seen, position, possible[0].first)
-      and advice.is_possible(draft, start.seen, position, possible[0].first)
+      and promises.is_possible(draft, start.seen, position, possible[0].first)
   }
 
   prove every condition: Condition {
-    if advice.is_pending(draft, start.seen, condition) {
+    if pending.is_pending(draft, start.seen, condition) {
       0 <= condition.character < draft.characters.size
-        and advice.is_asked(draft, start.seen, condition.character)
+        and pending.is_asked(draft, start.seen, condition.character)
         and every value: Int {
           if routes.accepts(draft, condition, value)
               and routes.may_have(start.seen, condition.character, value) {
-            advice.is_possible(draft, start.seen, condition.character, value)
+            promises.is_possible(draft, start.seen, condition.character, value)
           }
         }
     }
   }
 
   prove every condition: Condition {
-    if advice.is_pending(draft, start.seen, condition)
+    if pending.is_pending(draft, start.seen, condition)
         and routes.is_open(draft, start.seen, condition) {
       routes.is_open(draft, later.seen, condition)
     }
   }
 
-  proof advice.open_choices_are_pending(draft, start.seen)
+  proof pending.open_choices_are_pending(draft, start.seen)
   proof candidates.open_choices_keep_candidates(draft, start.seen, later.seen)
   proof candidates.doubt_keeps_candidates(draft, later.seen, start.seen)
   proof candidates.same_positions(draft, later.seen, start.seen)

@@ -1,9 +1,10 @@
 // Drops the choices that some observations rule out. What's left gives the same answers without
 // those observations, so it can be run many times without judging them again.
 
-import ./candidates { is_candidate }
-import ./draft { Choice, Condition, Couplet, Draft }
-import ./routes { Observations, Route, is_allowed, is_reachable, is_route_to, leads_on }
+import ../candidates { is_candidate }
+import ../draft { Choice, Condition, Couplet, Draft }
+import ../routes { Observations, Route, is_allowed, is_reachable, is_route_to, leads_on }
+import ./pending { is_pending }
 
 // Whether `pruned` is the draft, with just the choices that the observations allow.
 pub spec fn is_pruned(pruned: Draft, draft: Draft, seen: Observations) -> Bool {
@@ -93,4 +94,13 @@ pub proof fn pruning_keeps_answers(
     taxon => is_candidate(pruned, further, taxon),
     taxon => is_candidate(draft, both, taxon),
   )
+}
+
+pub proof fn pruning_keeps_pending(pruned: Draft, draft: Draft, seen: Observations) {
+  require is_pruned(pruned, draft, seen)
+  claim every condition: Condition {
+    is_pending(pruned, Map(), condition) == is_pending(draft, seen, condition)
+  }
+
+  pruning_keeps_answers(pruned, draft, seen, Map(), seen)
 }

@@ -1,4 +1,4 @@
-import ./amounts { Amount }
+import ../amounts { Amount }
 
 fn counts(list: Str) -> List<Span> { list.split(',').map(text => Amount.read(text, :count).span) }
 

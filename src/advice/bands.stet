@@ -2,7 +2,7 @@
 
 must only panic explicitly
 
-import ./spans { Span, endless, has_value, is_in, is_in_any }
+import ../spans { Span, endless, has_value, is_in, is_in_any }
 
 // Whether each choice takes both values or neither, given the spans that each one asks for.
 pub spec fn fit_alike(asked: [List<Span>], one: Int, other: Int) -> Bool {
