@@ -1,7 +1,7 @@
 // Works out which observation would narrow the candidates most, by trying each one.
 
 import ./advice/bands
-import ./advice/pending { are_alike, asked_characters, is_asked, is_pending, pending_conditions }
+import ./advice/pending { are_alike, are_pending, is_asked, is_pending }
 import ./advice/promises {
   Outcome, Suggestion, are_possible, is_narrowed, is_no_worse, is_possible,
 }
@@ -51,17 +51,19 @@ pub fn suggestions(found: Specimen) -> List<Suggestion> {
 
   draft = found.key.draft
   pruned = pruning.prune(draft, found.seen)
+  proof pruning.pruning_keeps_pending(pruned, draft, found.seen)
   candidates_now = count_candidates(draft, found.seen)
   var all = List<Suggestion>()
-  for position, is_open in asked_characters(draft, found.seen) {
+  for position, conditions in pending.by_character(pruned) {
     invariant every done in 0..position {
       if is_asked(draft, found.seen, done) and is_uncertain(draft, found.seen, done) {
         any suggestion in all { suggestion.character == draft.characters[done].name }
       }
     }
 
-    if not is_open { continue }
-    findings = possible_findings(draft, found.seen, pruned, position)
+    proof pending.asked_is_pending(draft, found.seen, position)
+    if conditions.is_empty() { continue }
+    findings = possible_findings(draft, found.seen, position, conditions)
     if findings.size < 2 { continue }
 
     declared = draft.characters[position]
@@ -174,10 +176,10 @@ fn count_candidates(draft: Draft, seen: Observations) -> Size {
 fn possible_findings(
   draft: Draft,
   seen: Observations,
-  pruned: Draft,
   character: Size,
+  conditions: [read Condition],
 ) -> List<Finding> {
-  proved require is_pruned(pruned, draft, seen), character < draft.characters.size
+  proved require are_pending(draft, seen, character, conditions), character < draft.characters.size
   claim every finding in result {
     stands_for(draft.characters[character], finding.name, finding.values)
       and is_uniform(draft, seen, character, finding.values)
@@ -193,7 +195,7 @@ fn possible_findings(
 
   declared = draft.characters[character]
   if declared.scale is some(scale) {
-    return possible_bands(draft, seen, pruned, character)
+    return possible_bands(draft, seen, character, conditions)
       .map(band => Finding { name: amounts.write(band, scale), values: band })
   }
 
@@ -216,16 +218,19 @@ fn possible_values(seen: Observations, character: Size) -> Rising {
   seen.get(character) else [Span { first: 0, last: endless }]
 }
 
-fn possible_bands(draft: Draft, seen: Observations, pruned: Draft, character: Size) -> List<Span> {
-  proved require is_pruned(pruned, draft, seen)
+fn possible_bands(
+  draft: Draft,
+  seen: Observations,
+  character: Size,
+  conditions: [read Condition],
+) -> List<Span> {
+  proved require are_pending(draft, seen, character, conditions)
   proved require character < draft.characters.size and draft.characters[character].scale is not none
   claim every band in result { is_uniform(draft, seen, character, band) }
   claim every value: Int {
     if is_possible(draft, seen, character, value) { is_in_any(value, result) }
   }
 
-  conditions = pending_conditions(pruned, Map(), character)
-  proof pruning.pruning_keeps_pending(pruned, draft, seen)
   asked = conditions.map(condition => spans_of(draft, condition))
   prove every one: Int {
     every other: Int {

@@ -181,6 +181,18 @@ pub spec fn are_followed(
   }
 }
 
+// While nothing has been seen, each of a draft's choices is allowed.
+pub proof fn unknown_allows_all(draft: Draft) {
+  claim every couplet in draft.couplets {
+    every choice in couplet.choices { is_allowed(draft, Map(), choice) }
+  }
+
+  prove every condition: Condition {
+    (every state in condition.states { accepts(draft, condition, state) })
+      and every amount in condition.amounts { accepts(draft, condition, amount.span.first) }
+  }
+}
+
 pub proof fn start_is_reachable(draft: Draft, seen: Observations) {
   claim is_reachable(draft, seen, 0)
 

@@ -32,6 +32,19 @@ pub spec fn is_pending(draft: Draft, seen: Observations, condition: Condition) -
   }
 }
 
+// Whether these are just the pending conditions that are about the character.
+pub spec fn are_pending(
+  draft: Draft,
+  seen: Observations,
+  character: Int,
+  conditions: [read Condition],
+) -> Bool {
+  every condition: Condition {
+    conditions.has(condition)
+      == (condition.character == character and is_pending(draft, seen, condition))
+  }
+}
+
 // Whether two values of the character fit the same choices, of those that are still open.
 pub spec fn are_alike(
   draft: Draft,
@@ -47,72 +60,76 @@ pub spec fn are_alike(
   }
 }
 
-// Returns a flag for each character, which is set if an allowed choice on an open route names it.
-pub fn asked_characters(draft: Draft, seen: Observations) -> List<Bool> {
-  claim result.size == draft.characters.size
-  claim every character in 0..result.size { result[character] == is_asked(draft, seen, character) }
+// Lists each character's pending conditions. The draft has been pruned, so all of its choices are
+// allowed.
+pub fn by_character(pruned: Draft) -> List<List<read Condition>> {
+  claim result.size == pruned.characters.size
+  claim every character, conditions in result { are_pending(pruned, Map(), character, conditions) }
 
-  is_reached = routes.reached(draft, seen)
-  var flags = List.filled(draft.characters.size, false)
-  for at, couplet in draft.couplets {
-    // The flags are right for the couplets that are done.
-    invariant every character in 0..flags.size {
-      flags[character] == any done in 0..at {
-        is_reached[done] and may_ask(draft, seen, draft.couplets[done].choices, character)
+  is_reached = routes.reached(pruned, Map())
+  var lists = List.filled(pruned.characters.size, List<read Condition>())
+  for at, couplet in pruned.couplets {
+    invariant every character, list in lists {
+      every one: Condition {
+        list.has(one)
+          == (one.character == character and any done in 0..at {
+            is_reached[done]
+              and any choice in pruned.couplets[done].choices { choice.conditions.has(one) }
+          })
       }
     }
 
-    if not is_reached[at] { continue }
-    spec before = flags
-    for done, choice in couplet.choices {
-      invariant every character in 0..flags.size {
-        flags[character]
-          == (before[character] or may_ask(draft, seen, couplet.choices[..done], character))
-      }
-
-      if routes.allows(draft, seen, choice) { flag_characters(edit flags, choice) }
-    }
+    if is_reached[at] { add_conditions(edit lists, couplet.choices) }
   }
 
-  flags
+  proof routes.unknown_allows_all(pruned)
+  lists
 }
 
-fn flag_characters(edit flags: [Bool], choice: Choice) {
-  proved require every condition in choice.conditions { 0 <= condition.character < flags.size }
-  claim every character in 0..flags.size {
-    flags[character] == ((old flags)[character] or asks_about(choice, character))
+// Whether each character's list has gained just those of the conditions that are about it.
+spec fn have_gained(
+  lists: [List<read Condition>],
+  before: [List<read Condition>],
+  conditions: [Condition],
+) -> Bool {
+  lists.size == before.size and every character, list in lists {
+    every one: Condition {
+      list.has(one)
+        == (before[character].has(one) or (one.character == character and conditions.has(one)))
+    }
   }
-
-  for condition in choice.conditions { flags[condition.character] = true }
 }
 
-// Returns what the allowed choices on open routes ask of the character.
-pub fn pending_conditions(draft: Draft, seen: Observations, character: Size) -> List<Condition> {
-  claim every condition in result {
-    condition.character == character and is_pending(draft, seen, condition)
+fn add_conditions(edit lists: [List<read Condition>], choices: [Choice]) {
+  from choices
+
+  proved require every choice in choices {
+    every condition in choice.conditions { 0 <= condition.character < lists.size }
   }
 
-  claim every condition: Condition {
-    if condition.character == character and is_pending(draft, seen, condition) {
-      result.has(condition)
+  claim have_gained(lists, old lists, choices.flat_map(one => one.conditions))
+
+  for at, choice in choices {
+    invariant have_gained(lists, old lists, choices[..at].flat_map(one => one.conditions))
+
+    spec before = lists
+    for done, condition in choice.conditions {
+      invariant have_gained(lists, before, choice.conditions[..done])
+
+      lists[condition.character].push(condition)
+    }
+  }
+}
+
+// A character that's asked about has a pending condition.
+pub proof fn asked_is_pending(draft: Draft, seen: Observations, character: Int) {
+  claim if is_asked(draft, seen, character) {
+    any condition: Condition {
+      condition.character == character and is_pending(draft, seen, condition)
     }
   }
 
-  is_reached = routes.reached(draft, seen)
-  var pending = List<Condition>()
-  for at, couplet in draft.couplets {
-    if not is_reached[at] { continue }
-    spec before = pending
-    for choice in couplet.choices {
-      invariant every condition in before { pending.has(condition) }
-
-      if routes.allows(draft, seen, choice) {
-        pending.append(choice.conditions.filter(condition => condition.character == character))
-      }
-    }
-  }
-
-  pending
+  open_choices_are_pending(draft, seen)
 }
 
 pub proof fn open_choices_are_pending(draft: Draft, seen: Observations) {
