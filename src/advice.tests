@@ -1,3 +1,4 @@
+import ./advice/promises { Outcome }
 import ./key { Key }
 import ./key_file
 

@@ -53,6 +53,12 @@ pub fn flags(draft: Draft, seen: Observations) -> List<Bool> {
   fits
 }
 
+pub fn count(draft: Draft, seen: Observations) -> Size {
+  claim result == positions(draft, seen).size
+
+  flags(draft, seen).count(fits => fits)
+}
+
 // Whether `vague` leaves open every value that `sharp` does.
 pub spec fn is_no_surer(vague: Observations, sharp: Observations) -> Bool {
   every character: Int {
