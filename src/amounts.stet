@@ -6,6 +6,7 @@
 // count.
 import unicode
 import ./names
+import ./numbers { has_comma_in_number, is_number }
 import ./spans { Distance, Span, endless, is_in }
 
 const decimal_places = 9
@@ -89,7 +90,7 @@ pub fn Amount.read(text: Str, scale: Scale) -> Amount fails BadAmount {
 }
 
 // Whether a count in this list may have been written with commas for thousands, as in "1,200".
-pub fn has_thousands(list: Str) -> Bool { names.has_comma_in_number(list, digits_after: 3) }
+pub fn has_thousands(list: Str) -> Bool { has_comma_in_number(list, digits_after: 3) }
 
 // Splits the amounts of one condition or observation. If that could cut a number in two, they're
 // kept whole, and so are refused when they're read.
@@ -193,9 +194,9 @@ fn read_last(text: Str, scale: Scale, places: Int) -> Int fails AmountFault {
 
 fn read_value(text: Str, scale: Scale, places: Int) -> Int fails AmountFault {
   (whole, fraction) = text.cut('.')
-  if not names.is_number(whole) { fail :unreadable }
+  if not is_number(whole) { fail :unreadable }
   if fraction is some(digits) {
-    if not names.is_number(digits) { fail :unreadable }
+    if not is_number(digits) { fail :unreadable }
     if scale is :count { fail :not_whole }
   }
 

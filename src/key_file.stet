@@ -11,7 +11,8 @@
 import unicode
 import ./amounts { Allowance, BadAmount }
 import ./draft { Character, Choice, Condition, Couplet, Draft, Lead }
-import ./names { is_number }
+import ./names
+import ./numbers { has_comma_in_number, is_number }
 
 // The line is none if the fault is with the whole text.
 pub data ParseError { line: Int?, message: Text }
@@ -147,7 +148,7 @@ fn Reader.declare_states(edit self, line: Int, declaration: Str) {
   @reserve_name(line, name)
 
   // Otherwise "1,5 mm" would be the states "1" and "5 mm".
-  if names.has_comma_in_number(list, digits_after: 1) {
+  if has_comma_in_number(list, digits_after: 1) {
     advice = "write 1.5 or 1200 for one state, or 1, 5 for two"
     fail error_at(line, "'{list.trim()}' has a comma between digits; {advice}")
   }
