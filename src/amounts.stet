@@ -89,16 +89,35 @@ pub fn Amount.read(text: Str, scale: Scale) -> Amount fails BadAmount {
   Amount { scale, span }
 }
 
-// Whether a count in this list may have been written with commas for thousands, as in "1,200".
-pub fn has_thousands(list: Str) -> Bool { has_comma_in_number(list, digits_after: 3) }
+// Reads amounts that have commas between them, such as "2, 4 or more". If any is bad, the whole
+// list is quoted.
+pub fn read_list(list: Str, scale: Scale) -> List<Amount> fails BadAmount {
+  spec texts = names.split_list(list)
+  claim succeeds
+    == ((check_commas(list, scale) succeeds)
+      and every text in texts { Amount.read(text, scale) succeeds })
+  claim if succeeds {
+    result.size == texts.size and every at, text in texts {
+      Amount.read(text, scale) returns amount and amount == result[at]
+    }
+  }
 
-// Splits the amounts of one condition or observation. If that could cut a number in two, they're
-// kept whole, and so are refused when they're read.
-pub fn split_list(list: Str) -> List<Text> {
-  if has_thousands(list) { [list] } else { names.split_list(list) }
+  {
+    check_commas(list, scale)
+    names.split_list(list).map(text => Amount { scale, span: read_span(text, scale) })
+  } catch fault {
+    fail BadAmount { written: list.trim(), fault }
+  }
 }
 
-// Reads the amounts of one condition or observation, of which any may hold.
+// A comma that may be inside a number mustn't be taken for "or". In a measure that's any comma, as
+// in "7,5", and in a count it's one for thousands, as in "1,200".
+pub fn check_commas(text: Str, scale: Scale) fails AmountFault {
+  if scale is :measure(_) and text.has(',') { fail :several }
+  if has_comma_in_number(text, digits_after: 3) { fail :thousands }
+}
+
+// Reads amounts that a caller has given one by one.
 pub fn read_all(texts: [Text], scale: Scale) -> List<Amount> fails BadAmount {
   if scale is :measure(_) and texts.size > 1 {
     fail BadAmount { written: texts.join(","), fault: :several }
@@ -134,8 +153,7 @@ fn read_distance(written: Str, scale: Scale) -> Distance fails AmountFault {
 }
 
 fn read_span(written: Str, scale: Scale) -> Span fails AmountFault {
-  if scale is :measure(_) and written.has(',') { fail :several }
-  if has_thousands(written) { fail :thousands }
+  check_commas(written, scale)
   text = names.tidy(written).lower_ascii()
   (numbers, after) = unicode.split_suffix_where(text, char => char is not '0'..='9')
   if numbers.is_empty() { fail :unreadable }

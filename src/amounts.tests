@@ -74,6 +74,16 @@ test "a comma for thousands gets its own advice" {
   expect fault_in(each("1,20", "1, 200"), :count) == :unreadable
 }
 
+test "a list is split at its commas, and is quoted in full if any of it is bad" {
+  expect read_list("2,40, 500 or more", :count).map(amount => amount.span)
+    == [counted("2"), counted("40"), counted("500 or more")]
+  expect read_list(" 2,  2.5 ", :count) fails BadAmount { written: "2,  2.5", fault: :not_whole }
+
+  // A comma that may be inside a number is reported before any other fault.
+  expect read_list("few, 1,200", :count) fails BadAmount { fault: :thousands, .. }
+  expect read_list("few, 1,200", :measure("cm")) fails BadAmount { fault: :several, .. }
+}
+
 test "only mm, cm and m convert, and any other unit has to be the measure's own" {
   expect fault_in(each("5 km", "5 in", "5 g", "5 cms"), :measure("cm")) == :wrong_unit
   expect fault_in(each("5 mm", "5 kg"), :measure("g")) == :wrong_unit

@@ -9,7 +9,7 @@
 //     2. margin = lobed -> Oak
 //        margin = toothed, smooth; leaf length = 4 to 9 -> Beech
 import unicode
-import ./amounts { Allowance, BadAmount }
+import ./amounts { Allowance }
 import ./draft { Character, Choice, Condition, Couplet, Draft, Lead }
 import ./names
 import ./numbers { has_comma_in_number, is_number }
@@ -211,10 +211,7 @@ fn Reader.read_conditions(self, line: Int, text: Str) -> List<Condition> {
     }
 
     if @characters[character].scale is some(scale) {
-      given = amounts.read_all(amounts.split_list(list), scale) catch e {
-        fail error_at(line, "{BadAmount { written: list.trim(), fault: e.fault }}")
-      }
-
+      given = amounts.read_list(list, scale) catch e { fail error_at(line, "{e}") }
       conditions.push(Condition { character, amounts: given })
       continue
     }

@@ -1,10 +1,9 @@
 // The keynav command. It reads the files and prints, and leaves the rest to the library.
 import cli
 import io
-import keynav { BadAmount, BadObservation, Key, Specimen }
+import keynav { Key, Specimen }
 import printf
 import system
-import ./amounts
 import ./names
 
 // Checks identification keys, and identifies specimens with them.
@@ -54,37 +53,18 @@ fn check(file: cli.File) {
   print("{couplets} and {taxa}. Every couplet can be reached, and no path loops.")
 }
 
-// The library only sees amounts once they've been split, so it can't quote them as they were typed.
-fn quoting(mistake: BadObservation, written: Str) -> BadObservation {
-  :bad_amount(character, amount) = mistake else return mistake
-  :bad_amount(character, BadAmount { written, fault: amount.fault })
-}
-
-// "100,200" may be two states, but it can't be two amounts. The list is looked at first, since
-// finding a character is slow in a large key.
-fn split_list(key: Key, character: Str, list: Str) -> List<Text> {
-  is_risky = amounts.has_thousands(list) and takes_amounts(key, character)
-  if is_risky { amounts.split_list(list) } else { names.split_list(list) }
-}
-
-fn takes_amounts(key: Key, character: Str) -> Bool {
-  wanted = names.identity(character)
-  key.draft.characters.any(one => one.scale is not none and names.identity(one.name) == wanted)
-}
-
 fn observe_all(edit found: Specimen, observations: [Text]) {
   var observed = Set<Text>()
   for observation in observations {
     (before, some(list)) = observation.cut('=')
       else fail bad_request("expected CHARACTER=STATE, but got '{observation}'")
     character = names.tidy(before)
-    states = split_list(found.key, character, list)
-    (if states == ["?"] {
+    (if names.tidy(list) == "?" {
       found.forget(character)
     } else {
-      found.observe(character, states)
+      found.observe_list(character, list)
     }) catch e {
-      fail bad_request("{quoting(e, list.trim())}")
+      fail bad_request("{e}")
     }
 
     // To keep only the last would drop the taxa that fit the first, when either may be meant.

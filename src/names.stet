@@ -66,7 +66,11 @@ pub fn positions_in(list: [Text]) -> Map<Text, Size> {
 }
 
 // Splits a list such as "lobed, toothed". A blank name is kept, for the caller to refuse.
-pub fn split_list(text: Str) -> List<Text> { text.split(',').map(name => tidy(name)) }
+pub fn split_list(text: Str) -> List<Text> {
+  claim result.size > 0
+
+  text.split(',').map(name => tidy(name))
+}
 
 expect identity(" Leaf \t SHAPE") == identity("leaf shape")
 

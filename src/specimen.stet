@@ -68,6 +68,26 @@ pub spec fn includes(declared: Character, states: [Text], value: Int) -> Bool {
   }
 }
 
+// Whether just the given values of the named character are left open, and the others are left
+// alone.
+pub spec fn is_recorded(
+  characters: [Character],
+  after: Observations,
+  before: Observations,
+  character: Str,
+  states: [Text],
+) -> Bool {
+  every position, declared in characters {
+    if names.same(declared.name, character) {
+      after.has(position) and every value: Int {
+        may_have(after, position, value) == includes(declared, states, value)
+      }
+    } else {
+      after.get(position) == before.get(position)
+    }
+  }
+}
+
 // Records that the character has one of these states. Give one if it's known, and a few if it's
 // uncertain. For a measure or a count, give amounts such as "3 to 8" in their place. This replaces
 // what was observed of that character before.
@@ -76,19 +96,7 @@ pub fn Specimen.observe(edit self, character: Str, states: [Text]) fails BadObse
   claim succeeds == any declared in characters { describes(declared, character, states) }
   claim if fails { identical(self, old self) }
   claim identical(@key, old @key)
-
-  // Just the given values of the named character are left open, and the others are left alone.
-  claim if succeeds {
-    every position, declared in characters {
-      if names.same(declared.name, character) {
-        @seen.has(position) and every value: Int {
-          may_have(@seen, position, value) == includes(declared, states, value)
-        }
-      } else {
-        @seen.get(position) == (old @seen).get(position)
-      }
-    }
-  }
+  claim if succeeds { is_recorded(characters, @seen, old @seen, character, states) }
 
   position = @find_character(character)
   declared = @key.draft.characters[position]
@@ -96,18 +104,54 @@ pub fn Specimen.observe(edit self, character: Str, states: [Text]) fails BadObse
   @seen[position] = spans.in_order(read_values(declared, states))
 }
 
+// Observes a list as it's typed for the command, with commas between its states or amounts. The
+// command can't split it first, since "100,200" may be two states but can't be two amounts.
+internal fn Specimen.observe_list(edit self, character: Str, list: Str) fails BadObservation {
+  spec characters = (old @key).draft.characters
+  spec items = names.split_list(list)
+  claim succeeds == any declared in characters {
+    describes(declared, character, items) and can_be_split(declared, list)
+  }
+
+  claim if fails { identical(self, old self) }
+  claim identical(@key, old @key)
+  claim if succeeds { is_recorded(characters, @seen, old @seen, character, items) }
+
+  position = @find_character(character)
+  @seen[position] = spans.in_order(read_listed_values(@key.draft.characters[position], list))
+}
+
+spec fn can_be_split(declared: Character, list: Str) -> Bool {
+  if declared.scale is some(scale) { amounts.check_commas(list, scale) succeeds }
+}
+
+fn read_listed_values(declared: Character, list: Str) -> List<Span> fails BadObservation {
+  proved require names.are_distinct(declared.states)
+  spec items = names.split_list(list)
+  claim succeeds == (describes(declared, declared.name, items) and can_be_split(declared, list))
+  claim if succeeds { are_values_of(declared, items, result) }
+
+  scale = declared.scale else return read_values(declared, names.split_list(list))
+  given = amounts.read_list(list, scale) catch e { fail :bad_amount(declared.name, e) }
+  prove every at, amount in given { Amount.read(items[at], scale) returns one and one == amount }
+  given.map(amount => amount.span)
+}
+
+// Whether the spans have just the values of the states or amounts that were typed.
+spec fn are_values_of(declared: Character, states: [Text], values: [Span]) -> Bool {
+  values.size > 0
+    and (every value: Int {
+      spans.is_in_any(value, values) == includes(declared, states, value)
+    })
+    and if declared.scale is none {
+      every span in values { span.last < declared.states.size }
+    }
+}
+
 fn read_values(declared: Character, states: [Text]) -> List<Span> fails BadObservation {
   proved require states.size > 0, names.are_distinct(declared.states)
   claim succeeds == describes(declared, declared.name, states)
-  claim if succeeds {
-    result.size > 0 and every value: Int {
-      spans.is_in_any(value, result) == includes(declared, states, value)
-    }
-  }
-
-  claim if succeeds and declared.scale is none {
-    every span in result { span.last < declared.states.size }
-  }
+  claim if succeeds { are_values_of(declared, states, result) }
 
   if declared.scale is some(scale) {
     given = amounts.read_all(states, scale) catch e { fail :bad_amount(declared.name, e) }
