@@ -1,10 +1,5 @@
 import ./advice/promises { Outcome }
-import ./key { Key }
-import ./key_file
-
-const trees: [u8] = embed "../examples/trees.key"
-
-fn key_of(text: Str) -> Key { Key.check(key_file.parse(text)) }
+import ./samples { key_of, trees }
 
 // Gives each suggestion as in "color 2 1", with the candidates that each state would leave.
 fn summary(found: Specimen) -> List<Text> {
@@ -15,7 +10,7 @@ fn summary(found: Specimen) -> List<Text> {
 }
 
 test "the best worst case comes first, and then the best average" {
-  key = key_of(trees.utf8_lossy())
+  key = key_of(trees)
   var tree = Specimen.new(key)
   tree.observe("foliage", ["broad"])
   expect summary(tree)
@@ -23,7 +18,7 @@ test "the best worst case comes first, and then the best average" {
 }
 
 test "a character that can only rule out everything comes after those that tell taxa apart" {
-  key = key_of(trees.utf8_lossy())
+  key = key_of(trees)
   var tree = Specimen.new(key)
   tree.observe("foliage", ["broad"])
   tree.observe("leaf", ["simple"])
@@ -32,7 +27,7 @@ test "a character that can only rule out everything comes after those that tell 
 }
 
 test "a narrowed character offers only its remaining states, and a known one isn't offered" {
-  key = key_of(trees.utf8_lossy())
+  key = key_of(trees)
   var tree = Specimen.new(key)
   tree.observe("foliage", ["needles"])
   tree.observe("needles", ["tufted", "single", "tufted"])

@@ -1,6 +1,7 @@
+import ./sketches { span }
+
 fn in_cm(text: Str) -> Span { Amount.read(text, :measure("cm")).span }
 fn counted(text: Str) -> Span { Amount.read(text, :count).span }
-fn span(first: Int, last: Int) -> Span { Span { first, last } }
 
 const cm = 2_000_000_000  // The value of one whole unit.
 

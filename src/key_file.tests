@@ -1,11 +1,7 @@
 import ./amounts { Allowance, Amount }
+import ./samples { error_in }
 
 const declarations = "character color: red, blue\ncharacter size: small, large\n"
-
-fn error_in(text: Str) -> Text {
-  _ = parse(text) catch e { return "{e}" }
-  "no error"
-}
 
 // The error in a key whose third line is this choice.
 fn error_in_choice(choice: Str) -> Text {

@@ -1,11 +1,8 @@
 // Runs the laws on a real key, to show that their conditions can be met.
-import ./key_file
-
-const trees: [u8] = embed "../examples/trees.key"
-const willows: [u8] = embed "../examples/willows.key"
+import ./samples { key_of, trees, willows, willows_within }
 
 test "each law applies to the sample key" {
-  key = Key.check(key_file.parse(trees.utf8_lossy()))
+  key = key_of(trees)
   var tree = Specimen.new(key)
   tree.observe("foliage", ["needles"])
   expect more_states_keep_candidates(tree, "Needles", ["PAIRED"], ["tufted", "paired"])
@@ -22,7 +19,7 @@ test "each law applies to the sample key" {
 }
 
 test "each law applies to measures and counts" {
-  key = Key.check(key_file.parse(willows.utf8_lossy()))
+  key = key_of(willows)
   var willow = Specimen.new(key)
   expect wider_amounts_keep_candidates(willow, "leaf length", ["80 mm"], ["7 to 9"])
   expect advice_comes_true(willow, 0, 3) and advice_holds_within_a_band(willow, 1, 3, "85 mm")
@@ -37,12 +34,8 @@ test "each law applies to measures and counts" {
   expect true_taxon_is_listed(key, [typed], goat_willow, 4, 3)
 }
 
-fn willows_within(allowance: Str) -> Key {
-  Key.check(key_file.parse(willows.utf8_lossy().replace(": cm\n", ": cm, within {allowance}\n")))
-}
-
 test "each law applies to a measure with an allowance" {
-  key = willows_within("0.2")
+  key = key_of(willows_within("0.2"))
   var willow = Specimen.new(key)
   expect wider_amounts_keep_candidates(willow, "leaf length", ["80 mm"], ["7 to 9"])
   expect advice_comes_true(willow, 1, 0) and advice_holds_within_a_band(willow, 1, 1, "29 mm")
@@ -53,6 +46,6 @@ test "each law applies to a measure with an allowance" {
   expect true_taxon_is_listed(key, [typed], grey_willow, 3, 3)
 
   refused = Observation { character: "leaf length", states: ["2,9"] }
-  expect higher_allowances_keep_candidates(willows_within("0"), key, [typed, refused])
-  expect higher_allowances_keep_candidates(key, willows_within("1 m"), [typed])
+  expect higher_allowances_keep_candidates(key_of(willows_within("0")), key, [typed, refused])
+  expect higher_allowances_keep_candidates(key, key_of(willows_within("1 m")), [typed])
 }

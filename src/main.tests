@@ -2,10 +2,7 @@
 import random
 import server/scenarios { CommandResult, run_command, start_command, write_file }
 import ./model { ModelKey, States, number_of }
-
-const trees: [u8] = embed "../examples/trees.key"
-const willows: [u8] = embed "../examples/willows.key"
-const flawed: [u8] = embed "../examples/flawed.key"
+import ./samples { flawed, trees, willows, willows_within }
 
 fn with_tool(scene: fn()) {
   scenarios.run(main, autostart: false, () => {
@@ -604,10 +601,6 @@ test "any other comma between digits means or" with scenarios {
   })
 }
 
-fn write_willows_within(allowance: Str) {
-  write_file("k", willows.utf8_lossy().replace(": cm\n", ": cm, within {allowance}\n"))
-}
-
 const sedges = """
   measure beak: mm, within 0.05 cm
   measure stem: cm
@@ -620,7 +613,7 @@ const sedges = """
 test "an amount reaches further by its measure's allowance, in whichever unit" with scenarios {
   with_tool(() => {
     for allowance in ["0.2", "2 mm"] {
-      write_willows_within(allowance)
+      write_file("k", willows_within(allowance))
       expect run_command("identify k 'leaf length=28 mm' stamens=2 underside=hairy --suggest 0")
         == printed(["Candidates (2 of 6):", "  Dwarf willow", "  Grey willow"])
       expect run_command("identify k 'leaf length=8.2 to 8.7' stamens=2 --suggest 0")
@@ -631,7 +624,7 @@ test "an amount reaches further by its measure's allowance, in whichever unit" w
 
 test "an end that's left out stays left out, unless it would go below 0" with scenarios {
   with_tool(() => {
-    write_willows_within("0.2")
+    write_file("k", willows_within("0.2"))
     expect run_command("identify k 'leaf length=under 2.8'")
       == printed(["Candidates (1 of 6):", "  Dwarf willow"])
 
@@ -661,7 +654,7 @@ test "an allowance reaches no further than it says, and is just for its measure"
 
 test "with an allowance, bands are the readings that would leave that many" with scenarios {
   with_tool(() => {
-    write_willows_within("0.2")
+    write_file("k", willows_within("0.2"))
     hairy = "identify k stamens=2 underside=hairy"
     expect run_command("{hairy} 'leaf length=?'") == printed([
       "Candidates (3 of 6):",

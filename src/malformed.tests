@@ -6,6 +6,7 @@ import ./draft { Draft }
 import ./key_file
 import ./model
 import ./names
+import ./samples { error_in }
 
 // These lines are wrong wherever they're put in a generated key, after its first couplet's number.
 table Mistake      | line: Str                       | message: Str {
@@ -38,11 +39,6 @@ fn key_lines(edit rng: random.Rng) -> List<Text> {
   lines
 }
 
-fn error_in(lines: [Text]) -> Text {
-  _ = key_file.parse(lines.join("\n")) catch e { return "{e}" }
-  "no error"
-}
-
 test "a mistake anywhere in a key is reported, with its line" (seed: u64) {
   var rng = random.new(seed)
   lines = key_lines(edit rng)
@@ -51,7 +47,7 @@ test "a mistake anywhere in a key is reported, with its line" (seed: u64) {
     var spoiled = copy lines
     at = start + 1 + rng.below(lines.size - start)
     spoiled.insert(at, mistake.line)
-    expect error_in(spoiled) == "line {at + 1}: {mistake.message}"
+    expect error_in(spoiled.join("\n")) == "line {at + 1}: {mistake.message}"
   }
 }
 
@@ -64,7 +60,7 @@ test "a couplet anywhere in a key needs two choices" (seed: u64) {
     for short in ["7.", "7. size = one -> Oak"] {
       var spoiled = copy lines
       spoiled.insert(at, short)
-      expect error_in(spoiled) == "line {at + 1}: couplet 7 needs two or more choices"
+      expect error_in(spoiled.join("\n")) == "line {at + 1}: couplet 7 needs two or more choices"
     }
   }
 }

@@ -5,10 +5,7 @@ import keynav { Allowance, Amount, BadAmount, Scale }
 import keynav { Flaws, Key, Lead, ParseError, Slip, Specimen }
 import random
 import ./model
-
-fn color_is(state: Int, lead: Lead) -> Choice {
-  Choice { conditions: [Condition { character: 0, states: [state] }], lead }
-}
+import ./sketches { choice_of }
 
 fn birds(take choices: List<Choice>) -> Draft {
   color = Character { name: "color", states: ["red", "blue"] }
@@ -16,7 +13,7 @@ fn birds(take choices: List<Choice>) -> Draft {
 }
 
 test "a caller can build a key by hand, and identify a specimen with it" {
-  key = Key.check(birds([color_is(0, :taxon(0)), color_is(1, :taxon(1))]))
+  key = Key.check(birds([choice_of(0, :taxon(0)), choice_of(1, :taxon(1))]))
   var bird = Specimen.new(key)
   bird.observe("color", ["blue"])
   expect bird.candidates() == ["Jay"]
@@ -25,14 +22,14 @@ test "a caller can build a key by hand, and identify a specimen with it" {
 
 test "a caller can look into why a key was refused" {
   expect keynav.parse("\n1.") fails ParseError { line: some(2), .. }
-  expect birds([color_is(0, :taxon(0)), color_is(1, :couplet(5))]) fails BadParts.bad_choice(
+  expect birds([choice_of(0, :taxon(0)), choice_of(1, :couplet(5))]) fails BadParts.bad_choice(
     0,
     1,
     1,
     Slip.no_such_couplet(5),
   )
 
-  draft = birds([color_is(0, :couplet(0))])
+  draft = birds([choice_of(0, :couplet(0))])
   expect Key.check(draft) fails Flaws {
     stranded: [],
     loop_stops: some([0]),
@@ -54,7 +51,7 @@ fn verdict(couplets: [Couplet]) -> Text {
 // The verdict on a single couplet, number 7, whose second choice has these parts.
 fn verdict_on_choice(character: Int, states: [Int], lead: Lead) -> Text {
   condition = Condition { character, states }
-  choices: List<Choice> = [color_is(0, :taxon(0)), Choice { conditions: [condition], lead }]
+  choices: List<Choice> = [choice_of(0, :taxon(0)), Choice { conditions: [condition], lead }]
   verdict([Couplet { number: 7, choices }])
 }
 

@@ -1,5 +1,6 @@
-// Builds small drafts for tests.
-import ./draft { Character, Choice, Condition, Couplet, Draft, Lead }
+// Builds small drafts and their parts. This uses only what the library's callers can, so any test
+// may import it.
+import keynav { Character, Choice, Condition, Couplet, Draft, Lead, Span }
 
 // Makes a draft from the positions that each couplet leads on to. Its nth such choice asks for the
 // nth state of the only character, and each couplet has two more choices, which name a taxon.
@@ -17,6 +18,9 @@ pub fn draft_of_links(links: [List<Size>]) -> Draft {
   Draft.new([character], couplets, ["Oak"])
 }
 
-fn choice_of(state: Size, lead: Lead) -> Choice {
+// A choice that asks for one state of the first character.
+pub fn choice_of(state: Int, lead: Lead) -> Choice {
   Choice { conditions: [Condition { character: 0, states: [state] }], lead }
 }
+
+pub fn span(first: Int, last: Int) -> Span { Span { first, last } }

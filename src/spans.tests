@@ -1,4 +1,4 @@
-fn span(first: Int, last: Int) -> Span { Span { first, last } }
+import ./sketches { span }
 
 test "spans may be given in any order, and may repeat, overlap or lie within each other" {
   spans = in_order([span(9, 9), span(2, 3), span(1, 4), span(3, 6), span(9, 9)])

@@ -1,11 +1,7 @@
-import ./key_file
-
-const trees: [u8] = embed "../examples/trees.key"
-
-fn tree_key() -> Key { Key.check(key_file.parse(trees.utf8_lossy())) }
+import ./samples { key_of, trees }
 
 test "observations narrow the answer, and can be corrected and withdrawn" {
-  key = tree_key()
+  key = key_of(trees)
   var tree = Specimen.new(key)
   expect tree.candidates() == key.draft.taxa
   tree.observe("foliage", ["needles"])
@@ -19,14 +15,14 @@ test "observations narrow the answer, and can be corrected and withdrawn" {
 }
 
 test "case and spacing don't matter" {
-  key = tree_key()
+  key = key_of(trees)
   var tree = Specimen.new(key)
   tree.observe(" Leaflets", ["IN A  FAN"])
   expect tree.candidates().has("Horse chestnut") and not tree.candidates().has("Ash")
 }
 
 test "a misspelled observation is refused, and changes nothing" {
-  key = tree_key()
+  key = key_of(trees)
   var tree = Specimen.new(key)
   tree.observe("foliage", ["needles"])
   expect tree.observe("folage", ["broad"]) fails :no_such_character("folage")
@@ -38,7 +34,7 @@ test "a misspelled observation is refused, and changes nothing" {
 
 // The proofs take for granted which names are the same, so that needs tests.
 test "a name that's nearly right is refused" {
-  key = tree_key()
+  key = key_of(trees)
   var tree = Specimen.new(key)
   character = each("", "leaflet", "leafletss", "leaf lets", "l\u{e9}aflets", "leaflets.")
   state = each("", "in a", "fan", "in a fans", "in afan", "in-a-fan", "in a f\u{e0}n", "simple")
@@ -49,7 +45,7 @@ test "a name that's nearly right is refused" {
 expect "{BadObservation.no_states("leaf")}" == "'leaf' needs at least one state"
 
 test "a couplet where no choice fits is a dead end, if the specimen may get there" {
-  key = tree_key()
+  key = key_of(trees)
   var tree = Specimen.new(key)
   tree.observe("arrangement", ["opposite"])
   tree.observe("margin", ["smooth"])
@@ -59,12 +55,12 @@ test "a couplet where no choice fits is a dead end, if the specimen may get ther
 }
 
 test "each choice is judged by itself, even if a path asks about one character twice" {
-  key = Key.check(key_file.parse("""
+  key = key_of("""
     character color: red, blue
     1. color = red -> 2
        color = blue -> Jay
     2. color = red -> Robin
        color = blue -> Bluebird
-    """))
+    """)
   expect Specimen.new(key).candidates() == ["Jay", "Robin", "Bluebird"]
 }
