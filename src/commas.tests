@@ -1,8 +1,65 @@
-// A comma between digits may be part of a number, or may mean "or". These tests write generated
-// numbers in both ways, and run the real main on them.
+// A comma between digits may be part of a number, or may mean "or". These tests run the command on
+// both kinds, in examples and then in generated numbers.
 import random
 import server/scenarios { run_command, write_file }
-import ./main
+import ./tool { failure, printed, with_tool }
+
+// Any count fits the first choice, and these amounts are on line 3.
+fn egg_key(amounts: Str) -> Text {
+  "count eggs\n1. eggs = 0 or more -> Any\n   eggs = {amounts} -> Some\n"
+}
+
+const no_thousands = `is refused: a count has no commas in it, so write 1200, or 1, 200 for "or"`
+
+test "a count with a comma for thousands is refused in an observation" with scenarios {
+  with_tool(() => {
+    write_file("k", egg_key("500 or more"))
+    expect run_command("identify k eggs=1,200")
+      == failure(2, ["for 'eggs', '1,200' {no_thousands}"])
+  })
+}
+
+test "a count with a comma for thousands is refused in a key" with scenarios {
+  with_tool(() => {
+    write_file("k", egg_key("1,000 or more"))
+    expect run_command("check k") == failure(1, ["k: line 3: '1,000 or more' {no_thousands}"])
+  })
+}
+
+test "a comma between digits doesn't cut a declared state in two" with scenarios {
+  with_tool(() => {
+    write_file(
+      "k",
+      """
+        count eggs
+        character length: 1,5 mm, 2 mm
+        1. length = 1,5 mm -> Short
+           length = 2 mm -> Long
+        """,
+    )
+    expect run_command("check k") == failure(1, [
+      "k: line 2: '1,5 mm, 2 mm' has a comma between digits; "
+        + "write 1.5 or 1200 for one state, or 1, 5 for two",
+    ])
+  })
+}
+
+test "any other comma between digits means or" with scenarios {
+  with_tool(() => {
+    write_file(
+      "k",
+      """
+        count eggs
+        character size: 100, 200, 300
+        1. eggs = 1,40; size = 200,300 -> Few
+           eggs = 100, 200 -> Some
+           eggs = 500 or more -> Many
+        """,
+    )
+    expect run_command("identify k 'eggs=2,40, 1200' size=100,200 --suggest 0")
+      == printed(["Candidates (2 of 3):", "  Few", "  Many"])
+  })
+}
 
 // Puts a comma before the last `last` digits, and then before each `others` more.
 fn grouped(digits: Str, last: Int, others: Int) -> Text {
@@ -18,14 +75,10 @@ fn with_thousands(edit rng: random.Rng) -> Text {
   grouped(digits, last, others)
 }
 
-fn egg_key(amounts: Str) -> Text {
-  "count eggs\n1. eggs = 0 or more -> Any\n   eggs = {amounts} -> Some\n"
-}
-
 test "a count with commas for thousands is refused, wherever it's written" (seed: u64)
     with scenarios {
   var rng = random.new(seed)
-  scenarios.run(main.main, autostart: false, () => {
+  with_tool(() => {
     for form in ["N", "over N", "under N", "N or more", "0 to N", "N-999999999999999999"] {
       list = ["A", "7,A", "A,7", "7, A, 8"][rng.below(4)]
       amounts = list.replace("A", form.replace("N", with_thousands(edit rng)))
@@ -44,7 +97,7 @@ test "a count with commas for thousands is refused, wherever it's written" (seed
 // Otherwise refusing every comma would pass the test above.
 test "a comma before a small count, or beside a space, means or" (seed: u64) with scenarios {
   var rng = random.new(seed)
-  scenarios.run(main.main, autostart: false, () => {
+  with_tool(() => {
     counts = List.filled_by(4, _ => rng.below(10.pow(1 + rng.below(5))))
     var list = "{counts[0]}"
     for count in counts[1..] {
@@ -67,7 +120,7 @@ const digit_ends: List<Text> = ["0", "9", "500", "\u{665}", "\u{ff15}"]
 const other_ends: List<Text> = ["", " ", "x", ".", "-", "\u{b2}"]
 
 test "a declaration is refused just when a comma may be inside a state's number" with scenarios {
-  scenarios.run(main.main, autostart: false, () => {
+  with_tool(() => {
     for left in digit_ends + other_ends {
       for right in digit_ends + other_ends {
         choices = "1. vein 1,2 = short -> Mite\nvein 1,2 = long -> Flea"

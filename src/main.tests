@@ -2,26 +2,8 @@
 import random
 import server/scenarios { CommandResult, run_command, start_command, write_file }
 import ./model { ModelKey, States, number_of }
-import ./samples { flawed, trees, willows, willows_within }
-
-fn with_tool(scene: fn()) {
-  scenarios.run(main, autostart: false, () => {
-    write_file("trees.key", trees)
-    write_file("flawed.key", flawed)
-    write_file("willows.key", willows)
-    scene()
-  })
-}
-
-const look_next = "Look next at (with the candidates that each state would leave):"
-
-fn printed(lines: [Str]) -> CommandResult {
-  CommandResult { stdout: lines.map(line => "{line}\n").join("") }
-}
-
-fn failure(exit_code: u8, messages: [Str]) -> CommandResult {
-  CommandResult { exit_code, stderr: messages.map(message => "keynav: {message}\n").join("") }
-}
+import ./samples { willows_within }
+import ./tool { failure, look_next, printed, with_tool }
 
 test "check passes a sound key" with scenarios {
   with_tool(() => {
@@ -545,59 +527,6 @@ test "a bad amount is quoted as it was written, in an observation or a key" with
     )
     expect run_command("check k")
       == failure(1, ["k: line 3: 'over 4 to under 5' is refused: an amount has to fit some value"])
-  })
-}
-
-const eggs = "count eggs\n1. eggs = under 500 -> Few\n   eggs = 500 or more -> Many\n"
-const no_thousands = `is refused: a count has no commas in it, so write 1200, or 1, 200 for "or"`
-
-test "a count with a comma for thousands is refused in an observation" with scenarios {
-  with_tool(() => {
-    write_file("k", eggs)
-    expect run_command("identify k eggs=1,200")
-      == failure(2, ["for 'eggs', '1,200' {no_thousands}"])
-  })
-}
-
-test "a count with a comma for thousands is refused in a key" with scenarios {
-  with_tool(() => {
-    write_file("k", "count eggs\n1. eggs = under 1000 -> Few\n   eggs = 1,000 or more -> Many\n")
-    expect run_command("check k") == failure(1, ["k: line 3: '1,000 or more' {no_thousands}"])
-  })
-}
-
-test "a comma between digits doesn't cut a declared state in two" with scenarios {
-  with_tool(() => {
-    write_file(
-      "k",
-      """
-        count eggs
-        character length: 1,5 mm, 2 mm
-        1. length = 1,5 mm -> Short
-           length = 2 mm -> Long
-        """,
-    )
-    expect run_command("check k") == failure(1, [
-      "k: line 2: '1,5 mm, 2 mm' has a comma between digits; "
-        + "write 1.5 or 1200 for one state, or 1, 5 for two",
-    ])
-  })
-}
-
-test "any other comma between digits means or" with scenarios {
-  with_tool(() => {
-    write_file(
-      "k",
-      """
-        count eggs
-        character size: 100, 200, 300
-        1. eggs = 1,40; size = 200,300 -> Few
-           eggs = 100, 200 -> Some
-           eggs = 500 or more -> Many
-        """,
-    )
-    expect run_command("identify k 'eggs=2,40, 1200' size=100,200 --suggest 0")
-      == printed(["Candidates (2 of 3):", "  Few", "  Many"])
   })
 }
 
