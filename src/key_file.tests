@@ -83,15 +83,6 @@ test error_in_choice {
   "color = red ->"            => "line 3: expected a couplet number or a taxon after '->'"
 }
 
-test "a name can have a period or quotes in it" {
-  draft = parse("""
-    character no. of legs: 6, 8
-    1. no. of legs = 6 -> "Small" or "Large"
-       no. of legs = 8 -> Araneus sp.
-    """)
-  expect draft.couplets.size == 1 and draft.taxa == [`"Small" or "Large"`, "Araneus sp."]
-}
-
 // Otherwise a faulty declaration would be blamed on the choices above it that use it.
 test "a line that can't be read is reported before an earlier choice that names something missing" {
   expect error_in("1. a = x -> Jay\na = y -> Tit\ncharacter a x, y")
@@ -104,40 +95,6 @@ test "a line that can't be read is reported before an earlier choice that names 
 test "a comment can't hide a choice behind a lone carriage return" {
   expect error_in("character a: x, y\n1. a = x -> Jay\na = y -> Tit\n# Rare.\ra = x -> Wren\n")
     == "line 4: there's a line break here that isn't LF or CR LF"
-}
-
-test "a lead written as #2 isn't taken for a taxon" {
-  expect error_in("""
-    character a: x, y
-    character b: p, q
-    1. a = x -> 2
-       a = y -> #2
-    2. b = p -> Oak
-       b = q -> Elm
-    """)
-    == "line 4: '#2' isn't a couplet number; if it's a taxon, put it in double quotes"
-}
-
-test "a taxon in quotes can have a number in it, or be one" {
-  draft = parse("""
-    character a: x, y
-    1. a = x -> "Carex sp. #2"
-       a = x -> "\u{7a2e}2"
-       a = y -> "#2"
-       a = y -> "2"
-    """)
-  expect draft.taxa == ["Carex sp. #2", "\u{7a2e}2", "#2", "2"]
-}
-
-test "a taxon with a digit or a # anywhere in it is refused, unless all of it is in quotes" {
-  lead = each("Carex sp. #2", "\u{7a2e}2", "Oak#", "#", `"Oak" # rare`, `"Oak" 2`, `"Form "B" 2"`)
-  expect error_in_choice("color = red -> {lead}")
-    == "line 3: '{lead}' isn't a couplet number; if it's a taxon, put it in double quotes"
-}
-
-test "a number in words or as a symbol is read as part of a taxon" {
-  lead = each("go to two", "go to II", "go to \u{2461}", "Oak\u{b2}")
-  expect parse("{declarations}1. color = red -> {lead}\ncolor = blue -> Jay").taxa[0] == lead
 }
 
 test "measures and counts are declared anywhere, and their amounts go where states would" {

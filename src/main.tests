@@ -2,8 +2,8 @@
 import random
 import server/scenarios { CommandResult, run_command, start_command, write_file }
 import ./model { ModelKey, States, number_of }
-import ./samples { willows_within }
-import ./tool { failure, look_next, printed, with_tool }
+import ./samples { key_with_leads, willows_within }
+import ./tool { failure, look_next, needs_quotes, printed, with_tool }
 
 test "check passes a sound key" with scenarios {
   with_tool(() => {
@@ -73,86 +73,6 @@ test "a file that isn't a key is refused, and one that's missing is a bad reques
   })
 }
 
-// A key of two couplets, whose choices are on lines 3 to 6. The one on line 4 leads to couplet 2.
-fn key_with_leads(small: Str, red: Str, blue: Str) -> Text {
-  """
-    character size: small, large
-    character color: red, blue
-    1. size = small -> {small}
-       size = large -> 2
-    2. color = red -> {red}
-       color = blue -> {blue}
-    """
-}
-
-fn needs_quotes(line: Int, lead: Str) -> CommandResult {
-  failure(1, [
-    "k: line {line}: '{lead}' isn't a couplet number; if it's a taxon, put it in double quotes",
-  ])
-}
-
-test "a lead with words around its number isn't taken for a taxon" with scenarios {
-  with_tool(() => {
-    write_file("k", key_with_leads("go to 2", "Robin", "Jay"))
-    expect run_command("identify k size=small color=red") == needs_quotes(3, "go to 2")
-    write_file("k", key_with_leads("Wren", "Robin", "back to couplet 1 above"))
-    expect run_command("check k") == needs_quotes(6, "back to couplet 1 above")
-    write_file("k", key_with_leads("Wren", "Species \u{ff12}", "Jay"))
-    expect run_command("check k") == needs_quotes(5, "Species \u{ff12}")
-  })
-}
-
-test "a remark after a taxon doesn't become part of its name" with scenarios {
-  with_tool(() => {
-    write_file("k", key_with_leads("Oak", "Oak # rare", "Beech"))
-    expect run_command("check k") == needs_quotes(5, "Oak # rare")
-  })
-}
-
-test "a condition after the arrow doesn't become part of the taxon" with scenarios {
-  with_tool(() => {
-    write_file("k", key_with_leads("Robin; color = red", "Wren", "Jay"))
-    expect run_command("identify k size=small color=blue") == needs_quotes(3, "Robin; color = red")
-  })
-}
-
-test "a taxon in quotes can have a ; or an =" with scenarios {
-  with_tool(() => {
-    willow = "Salix cinerea (= S. aquatica); gray willow"
-    write_file("k", key_with_leads("\"{willow}\"", "Wren", "Jay"))
-    expect run_command("identify k size=small") == printed(["Candidates (1 of 3):", "  {willow}"])
-  })
-}
-
-test "a taxon in quotes can have a digit or a #" with scenarios {
-  with_tool(() => {
-    write_file("k", key_with_leads(`"Species 2"`, `"Carex sp. #2"`, "Jay"))
-    expect run_command("identify k color=red") == printed([
-      "Candidates (2 of 3):",
-      "  Species 2",
-      "  Carex sp. #2",
-      look_next,
-      "  size: small (1), large (1)",
-    ])
-  })
-}
-
-test "a character, a state or a comment needs no quotes for a digit" with scenarios {
-  with_tool(() => {
-    write_file(
-      "k",
-      """
-        # Plate #4, 2nd edition
-        character vein 2: 2 forks, 3 forks
-        1. vein 2 = 2 forks -> Lacewing
-           vein 2 = 3 forks -> Alderfly
-        """,
-    )
-    expect run_command("identify k 'vein 2=3 forks'")
-      == printed(["Candidates (1 of 2):", "  Alderfly"])
-  })
-}
-
 test "two spellings of a taxon are one taxon, shown by the first" with scenarios {
   with_tool(() => {
     write_file("k", key_with_leads("Type A", "Type a", "Jay"))
@@ -177,27 +97,6 @@ test "pasted spellings of a name are one name" with scenarios {
       == printed(["Candidates (1 of 2):", "  Oak"])
     expect run_command("identify k margin=toothed,smooth").stdout
       .ends_with("  margin: too\u{ad}thed (1), smooth (1)\n")
-  })
-}
-
-test "curly quotes around a whole taxon work as straight ones do" with scenarios {
-  with_tool(() => {
-    write_file(
-      "k",
-      """
-        character color: red, green, blue, gray
-        1. color = red -> "Salix cinerea (= S. aquatica); gray willow"
-           color = green -> \u{201c}Species 2\u{201d}
-           color = blue -> "species 2"
-           color = gray -> Rosa \u{201c}Peace\u{201d}
-        """,
-    )
-    expect run_command("identify k --suggest 0") == printed([
-      "Candidates (3 of 3):",
-      "  Salix cinerea (= S. aquatica); gray willow",
-      "  Species 2",
-      "  Rosa \u{201c}Peace\u{201d}",
-    ])
   })
 }
 

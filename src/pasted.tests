@@ -2,6 +2,7 @@
 import keynav { Character, Defect, Draft, Flaws, Key, ParseError, Specimen }
 import random
 import ./model
+import ./samples { taxa_with }
 
 const invisible: List<Text> = ["\u{200b}", "\u{ad}", "\u{2060}", "\u{feff}"]
 
@@ -116,21 +117,12 @@ test "a name that's refused is still refused when it's pasted" (seed: u64) {
   }
 }
 
-fn taxa_with(lead: Str) -> List<Text> {
-  keynav.parse("character a: x, y\n1. a = x -> {lead}\na = y -> Oak").taxa
-}
-
 test "a taxon is shown by its first spelling" {
-  expect taxa_with("O\u{ad}ak\u{200b}") == ["O\u{ad}ak\u{200b}"]
+  expect taxa_with("O\u{ad}ak\u{200b}", "Oak") == ["O\u{ad}ak\u{200b}"]
 }
 
-test "other look-alikes, and quotes that aren't a plain pair, are part of a name" {
-  leads: List<Text> = ["O\u{200c}ak", "Oak\u{200d}", "Oak\u{200e}", "\u{41e}ak", "'Oak'", "\"Oak"]
-    + ["\u{2018}Oak\u{2019}", "\u{201c}Oak\"", "\u{201d}Oak\u{201c}", "\u{201e}Oak\u{201c}"]
-    + ["\u{201c}\"Oak\"\u{201d}", "\u{201c}\u{201c}Oak\u{201d}", "\u{201c}Oak\u{201d}\u{201d}"]
-  for lead in leads { expect taxa_with(lead) == [lead, "Oak"] }
-}
-
-test "straight quotes can have curly ones inside" {
-  expect taxa_with("\"Rosa \u{201c}No. 2\u{201d}\"") == ["Rosa \u{201c}No. 2\u{201d}", "Oak"]
+test "other look-alikes are different names" {
+  for lead in ["O\u{200c}ak", "Oak\u{200d}", "Oak\u{200e}", "\u{41e}ak"] {
+    expect taxa_with(lead, "Oak") == [lead, "Oak"]
+  }
 }

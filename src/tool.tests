@@ -21,3 +21,10 @@ pub fn printed(lines: [Str]) -> CommandResult {
 pub fn failure(exit_code: u8, messages: [Str]) -> CommandResult {
   CommandResult { exit_code, stderr: messages.map(message => "keynav: {message}\n").join("") }
 }
+
+// How the key in the file k is refused, if this lead should be in quotes.
+pub fn needs_quotes(line: Int, lead: Str) -> CommandResult {
+  failure(1, [
+    "k: line {line}: '{lead}' isn't a couplet number; if it's a taxon, put it in double quotes",
+  ])
+}
