@@ -1,6 +1,9 @@
 // What a lead may be, and when a taxon needs quotes. These tests see only what a caller does.
 import keynav
+import random
+import unicode
 import server/scenarios { run_command, write_file }
+import ./model { key_lines }
 import ./samples { error_in, key_with_leads, taxa_with }
 import ./tool { look_next, needs_quotes, printed, with_tool }
 
@@ -139,4 +142,109 @@ test "quotes that aren't a plain pair are part of a name" {
     + ["\u{2018}Oak\u{2019}", "\u{201c}Oak\"", "\u{201d}Oak\u{201c}", "\u{201e}Oak\u{201c}"]
     + ["\u{201c}\"Oak\"\u{201d}", "\u{201c}\u{201c}Oak\u{201d}", "\u{201c}Oak\u{201d}\u{201d}"]
   for lead in leads { expect taxa_with(lead, "Oak") == [lead, "Oak"] }
+}
+
+// Writes a number in the digits of the script that has this zero.
+fn in_script(digits: Str, zero: Char) -> Text {
+  digits.char_list()
+    .map(digit => {
+      char = Char.of(u32(Int(zero) + Int(digit) - Int('0'))) else panic("a script has ten digits")
+      "{char}"
+    })
+    .join("")
+}
+
+// Any ASCII punctuation, and what a word processor or a web page may leave beside a number.
+fn stray_marks(edit rng: random.Rng) -> Text {
+  marks = `!#$%&'()*+,-./:;<=>?@[\]^_{|}~ `.char_list()
+    + "\u{2192}\u{2026}\u{2116}\u{201c}\u{200b}\u{feff}".char_list()
+  List.filled_by(rng.below(3), _ => "{marks[rng.below(marks.size)]}").join("")
+}
+
+// The zero of each script that has its own digits.
+fn every_zero() -> List<Char> {
+  List
+    .filled_by(0x20000, code => Char.of(u32(code)))
+    .filter_map(char => char)
+    .filter(char => unicode.digit_value(char) == 0)
+}
+
+const zeros: List<Char> = every_zero()
+
+// Up to two words, such as a key's author may write beside a lead, with or without a space.
+fn stray_words(edit rng: random.Rng) -> Text {
+  words: List<Text> = ["go to", "see", "couplet", "above", "rare", "b", "Oak", `"Oak"`]
+    + ["v\u{e9}ase", "\u{441}\u{43c}.", "\u{3078}"]
+  List
+    .filled_by(rng.below(3), _ => words[rng.below(words.size)] + " ".repeat(rng.below(2)))
+    .join("")
+}
+
+fn expect_the_same_key_or_a_refusal(lines: [Text], at: Size, take slip: Text) {
+  var spoiled = copy lines
+  spoiled[at] = slip
+  draft = keynav.parse(spoiled.join("\n")) catch e {
+    expect e.line == at + 1
+    return
+  }
+
+  expect draft == keynav.parse(lines.join("\n"))
+}
+
+test "however a lead's number is mistyped or worded, it still leads there or is refused" (
+  seed: u64,
+) {
+  var rng = random.new(seed)
+  lines = key_lines(edit rng)
+  for at, line in lines {
+    (conditions, some(lead)) = line.cut_text(" -> ") else continue
+    if lead.to_int() is none { continue }
+
+    number = in_script(lead, if rng.below(2) == 0 { '0' } else { zeros[rng.below(zeros.size)] })
+    marked = "{stray_marks(edit rng)}{number}{stray_marks(edit rng)}"
+    worded = "{stray_words(edit rng)}{marked}{stray_words(edit rng)}"
+    expect_the_same_key_or_a_refusal(lines, at, "{conditions} -> {marked}")
+    expect_the_same_key_or_a_refusal(lines, at, "{conditions} -> {worded}")
+  }
+}
+
+test "a remark after any lead changes nothing, or is refused" (seed: u64) {
+  var rng = random.new(seed)
+  lines = key_lines(edit rng)
+  for at, line in lines {
+    (conditions, some(lead)) = line.cut_text(" -> ") else continue
+    quote = if lead.to_int() is none and rng.below(2) == 0 { "\"" } else { "" }
+    remark = "{" ".repeat(rng.below(2))}#{stray_marks(edit rng)}{stray_words(edit rng)}"
+    expect_the_same_key_or_a_refusal(lines, at, "{conditions} -> {quote}{lead}{quote}{remark}")
+  }
+}
+
+test "a condition that strays past the arrow still counts, or is refused" (seed: u64) {
+  var rng = random.new(seed)
+  lines = key_lines(edit rng)
+  for at, line in lines {
+    (conditions, some(lead)) = line.cut_text(" -> ") else continue
+    (kept, some(strayed)) = conditions.cut_last(';') else continue
+    quote = if lead.to_int() is none and rng.below(2) == 0 { "\"" } else { "" }
+    start = "{kept} -> {quote}{lead}{quote}"
+
+    // It may have lost its semicolon, or its character's name.
+    expect_the_same_key_or_a_refusal(lines, at, "{start};{strayed}")
+    expect_the_same_key_or_a_refusal(lines, at, "{start}{stray_marks(edit rng)}{strayed}")
+    expect_the_same_key_or_a_refusal(lines, at, "{start};{try strayed.cut('=').1}")
+  }
+}
+
+// Otherwise refusing every lead would pass the three tests above.
+test "a taxon with no digit, #, ; or = needs no quotes, and one in quotes can have any" (
+  seed: u64,
+) {
+  var rng = random.new(seed)
+  name = "Elm{stray_marks(edit rng)}{stray_words(edit rng)}".replace("\"", "").replace("->", "")
+  plain = name.replace("#", "x").replace(";", "x").replace("=", "x")
+  expect taxa_with(plain, plain) == [unicode.words(plain).join(" ")]
+
+  numbered = "{name} #{in_script("12", zeros[rng.below(zeros.size)])}"
+  quoted = "\"{numbered}\""
+  expect taxa_with(quoted, quoted) == [unicode.words(numbered).join(" ")]
 }

@@ -112,6 +112,20 @@ pub fn text_of(key: ModelKey) -> Text {
   text
 }
 
+// The lines of a generated key, with some blank lines and comments among them.
+pub fn key_lines(edit rng: random.Rng) -> List<Text> {
+  var lines = List<Text>()
+  for line in text_of(tangled_key(edit rng)).lines() {
+    if rng.below(5) == 0 {
+      lines.push(["", " \t", "  # 7. size = ten -> 8"][rng.below(3)])
+    }
+
+    lines.push(line)
+  }
+
+  lines
+}
+
 pub data Answer {
   taxa: Set<Text> = Set(),
   dead_ends: Set<Int> = Set(),
