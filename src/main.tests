@@ -2,7 +2,7 @@
 import random
 import server/scenarios { CommandResult, run_command, start_command, write_file }
 import ./model { ModelKey, States, number_of }
-import ./samples { key_with_leads, willows_within }
+import ./samples { willows_within }
 import ./tool { failure, look_next, needs_quotes, printed, with_tool }
 
 test "check passes a sound key" with scenarios {
@@ -70,41 +70,6 @@ test "a file that isn't a key is refused, and one that's missing is a bad reques
       == failure(1, ["short.key: line 2: couplet 1 needs two or more choices"])
     expect run_command("check latin.key") == failure(1, ["latin.key: the key isn't UTF-8 text"])
     expect run_command("check x") == failure(2, ["x: no such file or folder"])
-  })
-}
-
-test "two spellings of a taxon are one taxon, shown by the first" with scenarios {
-  with_tool(() => {
-    write_file("k", key_with_leads("Type A", "Type a", "Jay"))
-    expect run_command("identify k size=large color=red")
-      == printed(["Candidates (1 of 2):", "  Type A"])
-  })
-}
-
-test "pasted spellings of a name are one name" with scenarios {
-  with_tool(() => {
-    write_file(
-      "k",
-      """
-        character margin: lobed, wavy, too\u{ad}thed, smooth
-        1. margin = lobed -> Oak
-           margin = wavy -> Oak \u{200b}
-           mar\u{2060}gin = toothed -> \u{201c}Oak\u{201d}
-           margin = smooth -> Beech
-        """,
-    )
-    expect run_command("identify k margin=lobed,wavy,toothed")
-      == printed(["Candidates (1 of 2):", "  Oak"])
-    expect run_command("identify k margin=toothed,smooth").stdout
-      .ends_with("  margin: too\u{ad}thed (1), smooth (1)\n")
-  })
-}
-
-test "a taxon that can't be seen is refused" with scenarios {
-  with_tool(() => {
-    write_file("k", key_with_leads("\u{200b}", "Robin", "Jay"))
-    expect run_command("check k")
-      == failure(1, ["k: line 3: expected a couplet number or a taxon after '->'"])
   })
 }
 

@@ -1,8 +1,56 @@
-// Gives the library names as they may be pasted from a web page or a word processor.
+// Gives the command and the library names as they may be pasted from a web page or a word
+// processor. These tests see only what a caller does.
 import keynav { Character, Defect, Draft, Flaws, Key, ParseError, Specimen }
 import random
+import server/scenarios { run_command, write_file }
 import ./model
-import ./samples { taxa_with }
+import ./samples { key_of, key_with_leads, taxa_with }
+import ./tool { failure, printed, with_tool }
+
+test "two spellings of a taxon are one taxon, shown by the first" with scenarios {
+  with_tool(() => {
+    write_file("k", key_with_leads("Type A", "Type a", "Jay"))
+    expect run_command("identify k size=large color=red")
+      == printed(["Candidates (1 of 2):", "  Type A"])
+  })
+}
+
+test "pasted spellings of a name are one name" with scenarios {
+  with_tool(() => {
+    write_file(
+      "k",
+      """
+        character margin: lobed, wavy, too\u{ad}thed, smooth
+        1. margin = lobed -> Oak
+           margin = wavy -> Oak \u{200b}
+           mar\u{2060}gin = toothed -> \u{201c}Oak\u{201d}
+           margin = smooth -> Beech
+        """,
+    )
+    expect run_command("identify k margin=lobed,wavy,toothed")
+      == printed(["Candidates (1 of 2):", "  Oak"])
+    expect run_command("identify k margin=toothed,smooth").stdout
+      .ends_with("  margin: too\u{ad}thed (1), smooth (1)\n")
+  })
+}
+
+test "a taxon that can't be seen is refused" with scenarios {
+  with_tool(() => {
+    write_file("k", key_with_leads("\u{200b}", "Robin", "Jay"))
+    expect run_command("check k")
+      == failure(1, ["k: line 3: expected a couplet number or a taxon after '->'"])
+  })
+}
+
+test "a taxon is shown by its first spelling" {
+  expect taxa_with("O\u{ad}ak\u{200b}", "Oak") == ["O\u{ad}ak\u{200b}"]
+}
+
+test "other look-alikes are different names" {
+  for lead in ["O\u{200c}ak", "Oak\u{200d}", "Oak\u{200e}", "\u{41e}ak"] {
+    expect taxa_with(lead, "Oak") == [lead, "Oak"]
+  }
+}
 
 const invisible: List<Text> = ["\u{200b}", "\u{ad}", "\u{2060}", "\u{feff}"]
 
@@ -52,7 +100,7 @@ test "a key and its observations mean the same, however their names were pasted"
     }
   }
 
-  key = Key.check(keynav.parse(model.text_of(written)))
+  key = key_of(model.text_of(written))
   expect key.draft.couplets == keynav.parse(model.text_of(plain)).couplets
 
   var found = Specimen.new(key), seen = model.States()
@@ -114,15 +162,5 @@ test "a name that's refused is still refused when it's pasted" (seed: u64) {
       line: some(4),
       ..,
     }
-  }
-}
-
-test "a taxon is shown by its first spelling" {
-  expect taxa_with("O\u{ad}ak\u{200b}", "Oak") == ["O\u{ad}ak\u{200b}"]
-}
-
-test "other look-alikes are different names" {
-  for lead in ["O\u{200c}ak", "Oak\u{200d}", "Oak\u{200e}", "\u{41e}ak"] {
-    expect taxa_with(lead, "Oak") == [lead, "Oak"]
   }
 }
