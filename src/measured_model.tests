@@ -4,13 +4,14 @@
 // A key's amounts begin and end at whole numbers up to 4, so a count's samples are 0 to 5. An
 // allowance of 2 takes a measure's bands up to 6, so its samples go up in halves to 6.5. The last
 // of each stands for all that's over the one before.
-import keynav { Key, Outcome, Specimen, Suggestion }
+import keynav { Outcome, Specimen, Suggestion }
 import random
-import ./model { ModelKey, States }
+import ./model { ModelKey, Observed, States, Tried, with_values }
+import ./samples { key_of }
 
 const characters: List<Text> = ["color", "length", "stamens"]
 
-fn samples(name: Str) -> List<Text> {
+fn samples_of(name: Str) -> List<Text> {
   match name {
     "length" => List.filled_by(14, halves => "{F64(halves) / 2.0}")
     "stamens" => List.filled_by(6, count => "{count}")
@@ -21,7 +22,7 @@ fn samples(name: Str) -> List<Text> {
 // A measure takes one unbroken run, whose ends are whole numbers up to `limit`. The others take any
 // of their values.
 fn random_values(edit rng: random.Rng, name: Str, limit: Int) -> List<Text> {
-  all = samples(name)
+  all = samples_of(name)
   if name != "length" { return model.some_of(edit rng, all) }
   over_limit = 2 * limit + 1
   from = rng.below(over_limit + 1)
@@ -33,7 +34,7 @@ fn random_values(edit rng: random.Rng, name: Str, limit: Int) -> List<Text> {
 fn widened(seen: States, allowance: Int) -> States {
   var counted = copy seen
   readings = seen.get("length") else return counted
-  counted["length"] = samples("length").filter(value => {
+  counted["length"] = samples_of("length").filter(value => {
     readings.any(reading => (length_of(reading) - length_of(value)).abs() <= F64(allowance))
   })
 
@@ -56,13 +57,14 @@ fn random_key(edit rng: random.Rng) -> ModelKey {
   key
 }
 
-// Writes an unbroken run of samples, as the ticket says that a band is shown.
+// Writes an unbroken run of samples, as a band is shown, which is in the shortest form that has
+// them.
 fn shown(name: Str, run: [Text]) -> Text {
   (first, last) = (run[0], run[run.size - 1])
   if name == "color" { return first }
   low = if first.strip_suffix(".5") is some(whole) { "over {whole}" } else { first }
   high = if last.strip_suffix(".5")?.to_int() is some(whole) { "under {whole + 1}" } else { last }
-  if last == samples(name).last() {
+  if last == samples_of(name).last() {
     if low.starts_with("over") { low } else { "{low} or more" }
   } else if low == high or (low == "0" and high.starts_with("under")) {
     high
@@ -118,19 +120,13 @@ fn text_of(edit rng: random.Rng, key: ModelKey, allowance: Int) -> Text {
   model.text_of(written) + "measure length: cm{within}\ncount stamens\n"
 }
 
-fn with_values(seen: States, name: Str, values: [Text]) -> States {
-  var changed = copy seen
-  changed[name] = copy values
-  changed
-}
-
 // The longest unbroken runs of open values that fit the same open choices, once they're observed. A
 // state is by itself.
 fn bands_of(key: ModelKey, allowance: Int, seen: States, name: Str) -> List<List<Text>> {
   taken = model.model_answer(key, widened(seen, allowance)).taken
   wanted = taken.filter_map(choice => choice.accepts.get(name))
   var bands = List<List<Text>>(), fitted: List<Bool>? = none
-  for value in samples(name) {
+  for value in samples_of(name) {
     if seen.has(name) and not seen[name].has(value) {
       fitted = none
       continue
@@ -150,10 +146,8 @@ fn left_after(key: ModelKey, allowance: Int, seen: States, name: Str, values: [T
   model.model_answer(key, widened(with_values(seen, name, values), allowance)).taxa.size
 }
 
-fn model_advice(key: ModelKey, allowance: Int, seen: States) -> List<Suggestion> {
-  now = model.model_answer(key, widened(seen, allowance))
-  var ranked = List<Suggestion>()
-  for name in characters {
+fn band_advice(key: ModelKey, allowance: Int, seen: States) -> List<Suggestion> {
+  all = characters.map(name => {
     outcomes = bands_of(key, allowance, seen, name).map(band => {
       candidates_left = left_after(key, allowance, seen, name, band)
       for value in band {
@@ -163,41 +157,31 @@ fn model_advice(key: ModelKey, allowance: Int, seen: States) -> List<Suggestion>
       Outcome { state: shown(name, band), candidates_left }
     })
 
-    can_narrow = outcomes.any(outcome => outcome.candidates_left < now.taxa.size)
-    if not now.asked.has(name) or outcomes.size < 2 {
-      expect not can_narrow
-      continue
-    }
+    Tried { character: name, outcomes, unit: if name == "length" { "cm" } else { none } }
+  })
 
-    unit: Text? = if name == "length" { "cm" } else { none }
-    suggestion = Suggestion { character: name, outcomes, can_narrow, unit }
-    place = ranked.find_where(other => model.is_better(suggestion, other)) else ranked.size
-    ranked.insert(place, suggestion)
-  }
-
-  ranked
+  model.ranked_advice(model.model_answer(key, widened(seen, allowance)), all)
 }
 
 // Observations begin and end at whole numbers up to `limit`.
 fn expect_the_models_answers(seed: u64, allowance: Int, limit: Int) {
   var rng = random.new(seed)
   plain = random_key(edit rng)
-  key = Key.check(keynav.parse(text_of(edit rng, plain, allowance)))
-  var found = Specimen.new(key), seen = States()
-  for _ in 0..8 {
-    expect found.candidates() == model.model_candidates(plain, widened(seen, allowance))
-    expect found.dead_ends() == model.model_dead_ends(plain, widened(seen, allowance))
-    expect keynav.suggestions(found) == model_advice(plain, allowance, seen)
-
-    name = characters[rng.below(characters.size)]
-    if rng.below(4) == 0 {
-      found.forget(name)
-      _ = seen.swap_remove(name)
-    } else {
-      seen[name] = random_values(edit rng, name, limit)
-      found.observe(name, typed(edit rng, name, seen[name]))
-    }
-  }
+  key = key_of(text_of(edit rng, plain, allowance))
+  model.observe_and_forget(
+    edit rng,
+    key,
+    characters,
+    (source, name) => {
+      values = random_values(edit source, name, limit)
+      Observed { values, typed: typed(edit source, name, values) }
+    },
+    (found, seen) => {
+      expect found.candidates() == model.model_candidates(plain, widened(seen, allowance))
+      expect found.dead_ends() == model.model_dead_ends(plain, widened(seen, allowance))
+      expect keynav.suggestions(found) == band_advice(plain, allowance, seen)
+    },
+  )
 }
 
 test "candidates, dead ends and bands match the model, as amounts come and go" (seed: u64) {
@@ -213,7 +197,7 @@ test "any length gives the candidates of the sample that stands for it" (seed: u
   var rng = random.new(seed)
   plain = random_key(edit rng)
   for allowance in 0..=2 {
-    key = Key.check(keynav.parse(text_of(edit rng, plain, allowance)))
+    key = key_of(text_of(edit rng, plain, allowance))
     var found = Specimen.new(key)
     for whole in [0, 1, 2, 3, 4, 5, 6, 999_999_999] {
       seen = with_values(States(), "length", ["{min(whole, 6)}.5"])

@@ -3,6 +3,7 @@
 // names are covered too. It's imported by name, so these tests only see what its users can.
 import keynav { Key, Outcome, Specimen, Suggestion }
 import random
+import ./samples { key_of }
 
 // With so few of each, routes often meet, and ask about a character again.
 pub const characters: List<Text> = ["color", "leaf shape", "size"]
@@ -175,31 +176,29 @@ pub fn model_dead_ends(key: ModelKey, seen: States) -> List<Int> {
 }
 
 // Compares the worst cases, and then the averages as exact fractions.
-pub fn is_better(one: Suggestion, other: Suggestion) -> Bool {
+fn is_better(one: Suggestion, other: Suggestion) -> Bool {
   a = one.outcomes.map(outcome => Int(outcome.candidates_left)).filter(count => count > 0)
   b = other.outcomes.map(outcome => Int(outcome.candidates_left)).filter(count => count > 0)
   (a.max() else 0, a.sum() * b.size) < (b.max() else 0, b.sum() * a.size)
 }
 
-pub fn model_advice(key: ModelKey, seen: States) -> List<Suggestion> {
-  now = model_answer(key, seen)
-  var ranked = List<Suggestion>()
-  for name in characters {
-    possible = states.filter(state => not seen.has(name) or seen[name].has(state))
-    outcomes = possible.map(state => {
-      var surer = copy seen
-      surer[name] = [state]
-      Outcome { state, candidates_left: model_answer(key, surer).taxa.size }
-    })
+// What each of a character's open states or bands would leave.
+pub data Tried { character: Text, outcomes: List<Outcome>, unit: Text? = none }
 
+// Picks the characters to suggest, and ranks them. They're given in the order that they're
+// declared.
+pub fn ranked_advice(now: Answer, all: [Tried]) -> List<Suggestion> {
+  var ranked = List<Suggestion>()
+  for tried in all {
+    Tried { character, outcomes, unit } = tried
     can_narrow = outcomes.any(outcome => outcome.candidates_left < now.taxa.size)
-    if not now.asked.has(name) or possible.size < 2 {
+    if not now.asked.has(character) or outcomes.size < 2 {
       expect not can_narrow
       continue
     }
 
     // It goes after those that it ties with, which were declared before it.
-    suggestion = Suggestion { character: name, outcomes, can_narrow }
+    suggestion = Suggestion { character, outcomes, can_narrow, unit }
     place = ranked.find_where(other => is_better(suggestion, other)) else ranked.size
     ranked.insert(place, suggestion)
   }
@@ -207,23 +206,65 @@ pub fn model_advice(key: ModelKey, seen: States) -> List<Suggestion> {
   ranked
 }
 
-test "candidates, dead ends and advice match the model, as observations come and go" (seed: u64) {
-  var rng = random.new(seed)
-  model = random_key(edit rng)
-  key = Key.check(keynav.parse(text_of(model)))
+pub fn with_values(seen: States, name: Str, values: [Text]) -> States {
+  var changed = copy seen
+  changed[name] = copy values
+  changed
+}
+
+pub fn model_advice(key: ModelKey, seen: States) -> List<Suggestion> {
+  all = characters.map(character => {
+    possible = states.filter(state => not seen.has(character) or seen[character].has(state))
+    outcomes = possible.map(state => {
+      surer = with_values(seen, character, [state])
+      Outcome { state, candidates_left: model_answer(key, surer).taxa.size }
+    })
+
+    Tried { character, outcomes }
+  })
+
+  ranked_advice(model_answer(key, seen), all)
+}
+
+// The values that an observation leaves open in the model, and how they're typed for the library.
+pub data Observed { values: List<Text>, typed: List<Text> }
+
+// Observes and forgets these characters at random, in both the library and the model, and compares
+// the two before each step.
+pub fn observe_and_forget(
+  edit rng: random.Rng,
+  key: Key,
+  names: [Text],
+  pick: fn(edit random.Rng, Str) -> Observed,
+  compare: fn(Specimen, States),
+) {
   var found = Specimen.new(key), seen = States()
   for _ in 0..8 {
-    expect found.candidates() == model_candidates(model, seen)
-    expect found.dead_ends() == model_dead_ends(model, seen)
-    expect keynav.suggestions(found) == model_advice(model, seen)
+    compare(found, seen)
 
-    name = characters[rng.below(characters.size)]
+    name = names[rng.below(names.size)]
     if rng.below(4) == 0 {
       found.forget(name)
       _ = seen.swap_remove(name)
     } else {
-      seen[name] = some_of(edit rng, states)
-      found.observe(name, seen[name])
+      observed = pick(edit rng, name)
+      found.observe(name, observed.typed)
+      seen[name] = observed.values
     }
   }
+}
+
+fn pick_states(edit rng: random.Rng, _character: Str) -> Observed {
+  values = some_of(edit rng, states)
+  Observed { values, typed: values }
+}
+
+test "candidates, dead ends and advice match the model, as observations come and go" (seed: u64) {
+  var rng = random.new(seed)
+  plain = random_key(edit rng)
+  observe_and_forget(edit rng, key_of(text_of(plain)), characters, pick_states, (found, seen) => {
+    expect found.candidates() == model_candidates(plain, seen)
+    expect found.dead_ends() == model_dead_ends(plain, seen)
+    expect keynav.suggestions(found) == model_advice(plain, seen)
+  })
 }
