@@ -112,7 +112,7 @@ pub spec fn is_no_stricter(lenient: Draft, strict: Draft) -> Bool {
       lenient.characters[at].name == declared.name
         and lenient.characters[at].states == declared.states
         and lenient.characters[at].scale == declared.scale
-        and routes.margin_of(lenient, at) >= routes.margin_of(strict, at)
+        and routes.allowance_of(lenient, at) >= routes.allowance_of(strict, at)
     }
 }
 
@@ -212,9 +212,9 @@ pub spec fn keys_out(draft: Draft, actual: [Int], from: Int, taxon: Int, steps: 
 // Whether each observation has the value that the specimen really has, or is within its allowance.
 pub spec fn is_truthful(draft: Draft, seen: Observations, actual: [Int]) -> Bool {
   every character, possible in seen {
-    margin = routes.margin_of(draft, character)
+    allowance = routes.allowance_of(draft, character)
     0 <= character < actual.size and any span in possible {
-      span.first - margin <= actual[character] <= span.last + margin
+      span.first - allowance <= actual[character] <= span.last + allowance
     }
   }
 }
@@ -250,7 +250,7 @@ proof fn keying_out_finds_a_candidate(
   prove every condition: Condition {
     if 0 <= condition.character < actual.size
         and holds_for(condition, actual[condition.character])
-        and (condition.states.size == 0 or routes.margin_of(draft, condition.character) == 0) {
+        and (condition.states.size == 0 or routes.allowance_of(draft, condition.character) == 0) {
       routes.is_open(draft, seen, condition)
     }
   } by {
@@ -275,16 +275,16 @@ proof fn true_condition_is_open(
 ) {
   require is_truthful(draft, seen, actual), 0 <= condition.character < actual.size
   require holds_for(condition, actual[condition.character])
-  require condition.states.size == 0 or routes.margin_of(draft, condition.character) == 0
+  require condition.states.size == 0 or routes.allowance_of(draft, condition.character) == 0
   claim routes.is_open(draft, seen, condition)
 
   spec value = actual[condition.character]
   if seen.get(condition.character) is some(possible) {
-    spec margin = routes.margin_of(draft, condition.character)
+    spec allowance = routes.allowance_of(draft, condition.character)
 
     // Of the readings that were given, the nearest to the true value meets the condition.
     prove every span in possible {
-      if span.first - margin <= value <= span.last + margin {
+      if span.first - allowance <= value <= span.last + allowance {
         routes.accepts(draft, condition, min(max(value, span.first), span.last))
           and may_have(seen, condition.character, min(max(value, span.first), span.last))
       }

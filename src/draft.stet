@@ -17,7 +17,11 @@ pub data Character {
 }
 
 // How far what's observed of the character may be from its true value.
-pub fn Character.margin(self) -> Distance { @allowance?.distance else 0 }
+internal fn Character.allowance_distance(self) -> Distance { @allowance?.distance else 0 }
+
+// The distance of the character's allowance, or 0 if it has none. Other projects call it by this
+// name.
+pub fn Character.margin(self) -> Distance { @allowance_distance() }
 
 // Holds for a specimen whose character has any one of these states, or a value in any one of these
 // amounts.

@@ -90,10 +90,10 @@ pub data Observation { character: Text, states: List<Text> }
 pub spec fn is_true_of(draft: Draft, actual: [Int], typed: Observation) -> Bool {
   every position, declared in draft.characters {
     if names.same(declared.name, typed.character) {
-      leeway = if declared.allowance is some(allowance) { allowance.distance } else { 0 }
+      allowance = if declared.allowance is some(given) { given.distance } else { 0 }
       position < actual.size and any reading: Int {
         includes(declared, typed.states, reading)
-          and actual[position] - leeway <= reading <= actual[position] + leeway
+          and actual[position] - allowance <= reading <= actual[position] + allowance
       }
     }
   }

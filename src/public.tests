@@ -199,6 +199,11 @@ test "a caller can give a measure an allowance, and its bands allow for it too" 
   expect beetle.candidates() == ["Small", "Large"]
 }
 
+test "a caller can ask how far a character's allowance reaches" {
+  expect allowing(0, "1", "mm").map(character => character.margin())
+    == [Allowance.read("1", "mm").distance, 0, 0]
+}
+
 fn verdict_on_allowance(character: Size, text: Str, unit: Str) -> Text {
   characters = allowing(character, text, unit) catch e { return "{e}" }
   verdict_on(characters, beetle_couplets(asking_for(1, ["2"], :count)), ["Small", "Spotted"])

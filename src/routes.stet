@@ -16,7 +16,7 @@ pub spec fn may_have(seen: Observations, character: Int, value: Int) -> Bool {
   if seen.get(character) is some(possible) { is_in_any(value, possible) } else { true }
 }
 
-pub spec fn margin_of(draft: Draft, character: Int) -> Int {
+pub spec fn allowance_of(draft: Draft, character: Int) -> Int {
   if draft.characters.get(character) is some(declared) and declared.allowance is some(allowance) {
     allowance.distance
   } else {
@@ -27,7 +27,7 @@ pub spec fn margin_of(draft: Draft, character: Int) -> Int {
 // Whether a specimen may meet the condition, if its character is observed to have this value.
 pub spec fn accepts(draft: Draft, condition: Condition, value: Int) -> Bool {
   condition.states.has(value) or any amount in condition.amounts {
-    is_near(value, amount.span, margin_of(draft, condition.character))
+    is_near(value, amount.span, allowance_of(draft, condition.character))
   }
 }
 
@@ -90,25 +90,25 @@ fn shares_a_value(draft: Draft, possible: Rising, condition: Condition) -> Bool 
     accepts(draft, condition, value) and is_in_any(value, possible)
   }
 
-  margin = draft.characters[condition.character].margin()
+  allowance = draft.characters[condition.character].allowance_distance()
 
   // Each state or band that a suggestion tries is one span, and searching that takes twice as long.
   if possible is [only] {
     // If it comes near enough to an amount, so does the first of its values that isn't too low.
     prove every amount in condition.amounts {
-      if only.overlaps(amount.span.widened(margin)) {
-        accepts(draft, condition, max(only.first, amount.span.first - margin))
-          and is_in_any(max(only.first, amount.span.first - margin), possible)
+      if only.overlaps(amount.span.widened(allowance)) {
+        accepts(draft, condition, max(only.first, amount.span.first - allowance))
+          and is_in_any(max(only.first, amount.span.first - allowance), possible)
       }
     }
 
     return condition.states.any(state => only.first <= state <= only.last)
-      or condition.amounts.any(amount => only.overlaps(amount.span.widened(margin)))
+      or condition.amounts.any(amount => only.overlaps(amount.span.widened(allowance)))
   }
 
   condition.states.any(state => spans.next_value(possible, state) == state)
     or condition.amounts.any(amount => {
-      readings = amount.span.widened(margin)
+      readings = amount.span.widened(allowance)
       spans.next_value(possible, readings.first) is some(next) and next <= readings.last
     })
 }

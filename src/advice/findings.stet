@@ -99,6 +99,6 @@ fn spans_of(draft: Draft, condition: Condition) -> List<Span> {
     accepts(draft, condition, value) == (condition.states.has(value) or is_in_any(value, result))
   }
 
-  margin = draft.characters[condition.character].margin()
-  condition.amounts.map(amount => amount.span.widened(margin))
+  allowance = draft.characters[condition.character].allowance_distance()
+  condition.amounts.map(amount => amount.span.widened(allowance))
 }
