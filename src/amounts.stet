@@ -30,8 +30,7 @@ pub spec fn is_same_scale(scale: Scale?, read_for: Scale) -> Bool {
   }
 }
 
-// Whether values that were read for `read_for` can be used on this scale.
-pub fn takes_values(scale: Scale?, read_for: Scale) -> Bool {
+pub fn same_scale(scale: Scale?, read_for: Scale) -> Bool {
   claim result == is_same_scale(scale, read_for)
 
   if scale == read_for { return true }  // This is much quicker than comparing names.

@@ -222,7 +222,7 @@ pub fn Draft.new(
   if couplets.is_empty() { fail :no_couplets }
   for character in characters {
     if character.allowance is some(allowance)
-        and not amounts.takes_values(character.scale, :measure(allowance.unit)) {
+        and not amounts.same_scale(character.scale, :measure(allowance.unit)) {
       fail :bad_allowance(character.name, allowance.unit)
     }
 
@@ -259,7 +259,7 @@ fn find_slip(
       if not (0 <= state < character.states.size) { return :no_such_state(character.name, state) }
     }
 
-    if condition.amounts.any(amount => not amounts.takes_values(character.scale, amount.scale)) {
+    if condition.amounts.any(amount => not amounts.same_scale(character.scale, amount.scale)) {
       return :wrong_scale(character.name)
     }
 
