@@ -201,17 +201,8 @@ fn Specimen.find_character(self, name: Str) -> Size fails BadObservation {
 // The taxa that fit the observations, in the order that the key first names them.
 pub fn Specimen.candidates(self) -> List<Text> {
   spec taxa = @key.draft.taxa
-  claim every taxon, name in taxa {
-    if is_candidate(@key.draft, @seen, taxon) { result.has(name) }
-  }
 
-  claim every name in result {
-    any taxon in 0..taxa.size {
-      taxa[taxon] == name and is_candidate(@key.draft, @seen, taxon)
-    }
-  }
-
-  // They're in the key's order, and no name is listed twice.
+  // These are just the candidates, in the key's order, and no name is listed twice.
   claim result == candidates.positions(@key.draft, @seen).map(taxon => taxa[taxon])
   claim names.are_distinct(result)
 
