@@ -67,7 +67,6 @@ pub spec fn is_reachable(draft: Draft, seen: Observations, couplet: Int) -> Bool
 pub inline fn allows(draft: Draft, seen: Observations, choice: Choice) -> Bool {
   proved require every condition in choice.conditions {
     0 <= condition.character < draft.characters.size
-      and condition.states.size + condition.amounts.size > 0
   }
 
   claim result == is_allowed(draft, seen, choice)
@@ -77,12 +76,14 @@ pub inline fn allows(draft: Draft, seen: Observations, choice: Choice) -> Bool {
 
 fn may_meet(draft: Draft, seen: Observations, condition: Condition) -> Bool {
   proved require 0 <= condition.character < draft.characters.size
-  proved require condition.states.size + condition.amounts.size > 0
   claim result == is_open(draft, seen, condition)
 
-  // Each of a draft's conditions asks for some value, which an unknown character may have.
   prove every amount in condition.amounts { accepts(draft, condition, amount.span.first) }
-  possible = seen.get(condition.character) else return true
+
+  // An unknown character meets any condition that asks for some value. No draft has an empty one,
+  // but allowing for it spares each caller the proof of that, and leaving it out was no quicker.
+  possible = seen.get(condition.character)
+    else return not (condition.states.is_empty() and condition.amounts.is_empty())
   shares_a_value(draft, possible, condition)
 }
 
