@@ -113,6 +113,7 @@ pub fn true_taxon_is_listed(
 
   var found = Specimen.new(key)
   for typed in observations {
+    // What has been recorded is still true of the specimen, which is all that the lemma needs.
     invariant identical(found.key, key) and is_truthful(key.draft, found.seen, actual)
 
     found.observe(typed.character, typed.states)

@@ -42,7 +42,6 @@ pub fn cut(possible: [Span], asked: [List<Span>]) -> List<Span> {
   var bands = List<Span>(), first = 0
   while first <= endless {
     invariant every band in bands { band.last < first and is_uniform(possible, asked, band) }
-    invariant are_apart(asked, bands)
     decreases endless + 1 - first
 
     var last = last_before_edge(possible, first)

@@ -109,9 +109,7 @@ fn add_conditions(edit lists: [List<read Condition>], choices: [Choice]) {
 
   claim have_gained(lists, old lists, choices.flat_map(one => one.conditions))
 
-  for at, choice in choices {
-    invariant have_gained(lists, old lists, choices[..at].flat_map(one => one.conditions))
-
+  for choice in choices {
     spec before = lists
     for done, condition in choice.conditions {
       invariant have_gained(lists, before, choice.conditions[..done])

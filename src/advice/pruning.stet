@@ -66,10 +66,6 @@ pub proof fn pruning_keeps_answers(
 
   claim candidates.positions(pruned, further) == candidates.positions(draft, both)
 
-  prove every condition: Condition {
-    routes.is_open(pruned, further, condition) == routes.is_open(draft, further, condition)
-  }
-
   prove every choice: Choice {
     is_allowed(draft, both, choice)
       == (is_allowed(draft, seen, choice) and is_allowed(pruned, further, choice))

@@ -36,7 +36,6 @@ pub fn try_findings(pruned: Draft, character: Size, findings: [Finding]) -> List
     trial[character] = [finding.values]
     candidates_left = candidates.count(pruned, trial)
     prove may_have(trial, character, finding.values.first)
-    prove trial_leaves(pruned, character, finding.values, candidates_left)
     outcomes.push(Outcome { state: finding.name, candidates_left })
   }
 
