@@ -2,7 +2,7 @@
 // both kinds, in examples and then in generated numbers.
 import random
 import server/scenarios { run_command, write_file }
-import ./tool { failure, printed, with_tool }
+import ./tool { failure, look_next, printed, with_tool }
 
 // Any count fits the first choice, and these amounts are on line 3.
 fn egg_key(amounts: Str) -> Text {
@@ -40,6 +40,28 @@ test "a comma between digits doesn't cut a declared state in two" with scenarios
     expect run_command("check k") == failure(1, [
       "k: line 2: '1,5 mm, 2 mm' has a comma between digits; "
         + "write 1.5 or 1200 for one state, or 1, 5 for two",
+    ])
+  })
+}
+
+test "a character's name can have a comma between digits" with scenarios {
+  with_tool(() => {
+    write_file(
+      "k",
+      """
+        character veins 2,3: fused, free
+        measure wing: mm, within 0.2
+        1. wing = under 3; veins 2,3 = fused -> Midge
+           wing = 3 or more -> Gnat
+        """,
+    )
+    expect run_command("identify k") == printed([
+      "Candidates (2 of 2):",
+      "  Midge",
+      "  Gnat",
+      look_next,
+      "  wing in mm: under 2.8 (1), 2.8 to under 3.2 (2), 3.2 or more (1)",
+      "  veins 2,3: fused (2), free (1)",
     ])
   })
 }

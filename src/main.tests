@@ -2,11 +2,43 @@
 import server/scenarios { CommandResult, run_command, start_command, write_file }
 import ./tool { failure, look_next, needs_quotes, printed, with_tool }
 
+// No choice fits a simple leaf with a smooth margin.
+const leaves = """
+  character leaf: simple, compound
+  character margin: lobed, toothed, smooth
+  1. leaf = simple -> 2
+     leaf = compound -> Ash
+  2. margin = lobed -> Oak
+     margin = toothed -> Elm
+  """
+
 test "check passes a sound key" with scenarios {
   with_tool(() => {
     expect run_command("check trees.key") == CommandResult {
       stdout: "8 couplets and 11 taxa. Every couplet can be reached, and no path loops.\n",
     }
+  })
+}
+
+test "check starts at the first couplet, whatever its number" with scenarios {
+  with_tool(() => {
+    key = """
+      # The start is the first couplet.
+      7. leaf = simple -> 2
+         leaf = compound -> 5
+
+      2.
+         bud = black -> 5
+         bud = brown -> Oak
+      5. bud = black -> Ash
+         bud = brown -> Rowan
+         bud = brown; leaf = simple -> oak
+      character leaf: simple, compound
+      character bud: black, brown
+      """
+    write_file("k", "{key}\n".replace("\n", "\r\n"))
+    expect run_command("check k")
+      == printed(["3 couplets and 3 taxa. Every couplet can be reached, and no path loops."])
   })
 }
 
@@ -16,6 +48,28 @@ test "check shows the stranded couplets and the loop" with scenarios {
       "flawed.key: couplet 4 can't be reached from couplet 1",
       "flawed.key: a path loops: 2 -> 3 -> 2",
     ])
+  })
+}
+
+test "a loop or a stranded couplet is enough to have a key refused" with scenarios {
+  with_tool(() => {
+    write_file(
+      "k",
+      """
+        character a: x, y
+        1. a = x -> 2
+           a = y -> Jay
+        2. a = x -> 3
+           a = y -> Tit
+        3. a = x -> 2
+           a = y -> Wren
+        """,
+    )
+    expect run_command("check k") == failure(1, ["k: a path loops: 2 -> 3 -> 2"])
+
+    write_file("k", "{leaves}\n9. margin = smooth -> Beech\n   margin = lobed -> Maple\n")
+    expect run_command("identify k leaf=compound")
+      == failure(1, ["k: couplet 9 can't be reached from couplet 1"])
   })
 }
 
@@ -73,6 +127,19 @@ test "identify says where the specimen fits no choice" with scenarios {
   })
 }
 
+test "identify suggests a character that could confirm the last candidate" with scenarios {
+  with_tool(() => {
+    write_file("k", leaves)
+    expect run_command("identify k margin=smooth") == printed([
+      "Candidates (1 of 3):",
+      "  Ash",
+      "Note: no choice fits at couplet 2.",
+      look_next,
+      "  leaf: simple (0), compound (1)",
+    ])
+  })
+}
+
 test "identify suggests the best observations, up to the limit" with scenarios {
   with_tool(() => {
     expect run_command(
@@ -88,6 +155,35 @@ test "identify suggests the best observations, up to the limit" with scenarios {
         "  margin: smooth (2), lobed (2)",
         "  arrangement: opposite (1), alternate (3)",
       ])
+  })
+}
+
+test "identify shows three suggestions, with ties by average and then as declared" with scenarios {
+  with_tool(() => {
+    write_file(
+      "k",
+      """
+        character twig: gray, brown
+        character bark: smooth, rough
+        character fruit: winged, nut
+        character bud: black, brown, red
+        1. twig = gray; bark = smooth; fruit = winged; bud = black -> Ash
+           twig = brown; bark = smooth; fruit = nut; bud = brown -> Beech
+           twig = brown; bark = rough; fruit = winged; bud = red -> Elm
+           twig = brown; bark = rough; fruit = nut; bud = brown -> Oak
+        """,
+    )
+    expect run_command("identify k bark=?") == printed([
+      "Candidates (4 of 4):",
+      "  Ash",
+      "  Beech",
+      "  Elm",
+      "  Oak",
+      look_next,
+      "  bud: black (1), brown (2), red (1)",
+      "  bark: smooth (2), rough (2)",
+      "  fruit: winged (2), nut (2)",
+    ])
   })
 }
 
@@ -122,6 +218,32 @@ test "identify says when no one observation would help" with scenarios {
       both
         + ["No one observation would narrow these, but several together may:", "  sex", "  color"]
     )
+  })
+}
+
+test "characters that only narrow together may be in different couplets" with scenarios {
+  with_tool(() => {
+    write_file(
+      "k",
+      """
+        character sex: male, female
+        character color: dark, pale
+        1. sex = male -> 2
+           sex = female -> 3
+        2. color = dark -> Ruff
+           color = pale -> Phalarope
+        3. color = dark -> Phalarope
+           color = pale -> Ruff
+        """,
+    )
+    expect run_command("identify k") == printed([
+      "Candidates (2 of 2):",
+      "  Ruff",
+      "  Phalarope",
+      "No one observation would narrow these, but several together may:",
+      "  sex",
+      "  color",
+    ])
   })
 }
 
@@ -163,6 +285,14 @@ test "a mistaken observation is refused" with scenarios {
   mistake = each(Mistake.all)
   with_tool(() => {
     expect run_command("identify trees.key {mistake.observations}") == failure(2, [mistake.message])
+  })
+}
+
+test "a second observation of a character doesn't replace the first" with scenarios {
+  with_tool(() => {
+    write_file("k", leaves)
+    expect run_command("identify k margin=lobed MARGIN=toothed")
+      == failure(2, ["'MARGIN' is observed twice; put commas between its possible states"])
   })
 }
 
